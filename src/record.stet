@@ -1,0 +1,65 @@
+// The bytes of one record, and what a reader makes of them. Numbers are little-endian.
+//
+//   header  4 bytes  the payload's length
+//           4 bytes  the checksum of those four bytes
+//   body    n bytes  the payload
+//           4 bytes  the checksum of the payload
+//
+// A checksum is a CRC-32 that starts from the record's offset in the file, so a record that's
+// missing, repeated or out of place shows up as damage too.
+//
+// A header is always synced before any of its body is written. So a crash can leave a bad header
+// only as the last few bytes of the file, and one with anything after it has to be damage.
+must not panic
+
+import crc
+
+pub const header_size = 8
+const checksum_size = 4
+
+pub type Payload = List<u8> where it.size <= 0xffff_ffff
+
+pub table Flaw | message: Str {
+  bad_length   | "a record's length doesn't match its checksum"
+  bad_payload  | "a record's contents don't match their checksum"
+}
+
+// What's found where a record should start. `unfinished` includes finding no bytes at all.
+pub type Found = whole(payload: [u8]) | unfinished | damaged(Flaw)
+
+// Returns the header of the record that starts at offset `at`.
+pub fn header(at: Size, payload: Payload) -> List<u8> { checked(at, u32(payload.size).le_bytes()) }
+
+// Returns the body of the record that starts at offset `at`.
+pub fn body(at: Size, payload: Payload) -> List<u8> { checked(at, payload) }
+
+// Returns how many bytes of the file a record takes.
+pub fn size_for(payload: [u8]) -> Int { header_size + payload.size + checksum_size }
+
+// Reads the record at offset `at`. `rest` is all of the file from there to its end.
+pub fn read(at: Size, rest: [u8]) -> Found {
+  if rest.size <= header_size { return :unfinished }
+  if not is_sound(at, rest[..header_size]) { return :damaged(:bad_length) }
+
+  end = header_size + Int(rest.load_le32(0)) + checksum_size
+  if end > rest.size { return :unfinished }
+  if is_sound(at, rest[header_size..end]) { return :whole(rest[header_size..end - checksum_size]) }
+
+  // A power cut can leave a body that has its full size, but not all of its bytes.
+  if end == rest.size { :unfinished } else { :damaged(:bad_payload) }
+}
+
+// Returns the bytes followed by their checksum.
+fn checked(at: Size, bytes: [u8]) -> List<u8> {
+  var out = copy bytes
+  out.put_le32(crc.crc32(u32.wrap(at), bytes))
+  out
+}
+
+// Returns whether a header or a body ends with the checksum of what comes before that.
+fn is_sound(at: Size, part: [u8]) -> Bool {
+  require part.size >= checksum_size
+
+  split = part.size - checksum_size
+  part.load_le32(split) == crc.crc32(u32.wrap(at), part[..split])
+}
