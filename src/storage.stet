@@ -1,0 +1,93 @@
+// The storage engine: opens a log file, recovers it after a crash, and appends readings to it.
+import io
+import ./layout
+import ./reading { Reading }
+import ./record
+
+// The file can't be opened, because of what's at this offset.
+pub data Refused { at: Size, reason: Text }
+
+// The reading takes more bytes than a record's length can count.
+pub data TooLarge {}
+
+// The bytes at the end of a file that a crash left half-written.
+pub data TornEnd { at: Size, size: Size }
+
+pub data Contents { readings: List<Reading>, torn_end: TornEnd? }
+
+// A log that's open for appending. Every other reader and writer waits until it's dropped.
+pub unique type Writer {
+  file: io.Appender,
+  pub readonly count: Size,        // how many readings it holds, all of them synced
+  pub readonly trimmed: TornEnd?,  // what `open` cut off
+}
+
+// Returns what a log holds, without changing it.
+pub fn read(path: Path) -> Contents {
+  file = io.open(path)
+  file.lock(shared: true)  // Without this, an append in progress would look like a crash.
+  parse(file.read_all())
+}
+
+// Opens a log for appending, and creates it if it's missing. Nothing is written until the whole
+// file has been checked.
+pub fn open(path: Path) -> Writer {
+  var file = io.open_appender(path)
+  contents = parse(file.file.read_all())
+  if contents.torn_end is some(torn) { trim(edit file, torn.at) }
+  if file.size == 0 { file.add(layout.signature) }
+
+  // This is needed even if nothing was changed. A writer that was killed may have left a whole
+  // record unsynced, and a power cut mustn't tear that once it's no longer the last.
+  file.sync()
+  Writer { file, count: contents.readings.size, trimmed: contents.torn_end }
+}
+
+// Appends a reading, and returns the writer once it's synced. If this fails, the reading may or may
+// not be in the log. The writer is gone then, so the only way on is to `open` it, which recovers.
+pub fn Writer.append(take self, new: Reading) -> Writer {
+  payload = record.Payload.of(new.encode()) else fail TooLarge {}
+  at = @file.size
+
+  // Don't merge these writes. A power cut could then keep the body and lose the header, and nothing
+  // could tell that from a corrupted length.
+  @file.add(record.header(at, payload))
+  @file.sync()
+  @file.add(record.body(at, payload))
+  @file.sync()
+
+  @count += 1
+  self
+}
+
+// Cuts off the half-written record at `at`: the body, and then the header. A power cut in the
+// middle of a single cut could leave the body behind a header of zeros, which would look like
+// damage.
+fn trim(edit file: io.Appender, at: Size) {
+  file.cut_to(min(at + record.header_size, file.size))
+  file.sync()
+  file.cut_to(at)
+}
+
+fn parse(bytes: [u8]) -> Contents fails Refused {
+  found = layout.scan(bytes) catch damage {
+    fail match damage {
+      :bad_signature => Refused { at: 0, reason: "it doesn't start with a tank log's signature" }
+      :bad_record(at, flaw) => Refused { at, reason: flaw.message }
+    }
+  }
+
+  var readings = List<Reading>()
+  for entry in found.entries {
+    // Its checksums are right, so it isn't half-written, even if it's the last.
+    stored = reading.decode(entry.payload)
+      else fail Refused { at: entry.at, reason: "a record doesn't hold a reading" }
+    readings.push(stored)
+  }
+
+  torn_size = bytes.size - found.end
+  Contents {
+    readings,
+    torn_end: if torn_size > 0 { TornEnd { at: found.end, size: torn_size } } else { none },
+  }
+}
