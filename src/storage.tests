@@ -76,3 +76,143 @@ test "reading a missing log doesn't create it" {
   expect read("log") fails io.Error { reason: :missing, .. }
   expect not io.exists("log")
 }
+
+// ## Crashes
+
+// A reading that covers several sectors and blocks, so that a power cut can tear it.
+fn large(number: Size) -> Reading { sample(number, name_size: 5000) }
+
+// Starts a log whose next header lies across two sectors and two blocks.
+fn start_log() -> List<Reading> {
+  overhead = layout.signature.size + record.size_for(sample(0, name_size: 1).encode()) - 1
+  first = sample(0, name_size: 4096 - 3 - overhead)
+  add(first)
+  [first]
+}
+
+// Returns whether the reading was confirmed.
+fn try_add(new: Reading) -> Bool {
+  add(new) catch io.Error(_) { return false }
+  true
+}
+
+// Checks that the log holds what it did before, and then at most the new reading, which has to be
+// there if it was confirmed. Returns what it holds.
+fn expect_kept(before: [Reading], new: Reading, is_confirmed: Bool) -> List<Reading> {
+  found = read("log").readings
+  expect found == before + [new] or (found == before and not is_confirmed)
+  found
+}
+
+// Appends with the power cut after this many changes to the disk. `seed` picks what's lost.
+fn add_through_power_cut(
+  before: [Reading],
+  new: Reading,
+  changes: Int,
+  seed: Int,
+) -> List<Reading> {
+  Disk.power_loss_after = changes
+  is_confirmed = try_add(new)
+  Disk.restart(seed)
+  expect_kept(before, new, is_confirmed)
+}
+
+fn expect_appending_goes_on(before: [Reading]) {
+  add(sample(9))
+  Disk.restart(0)
+  expect read("log") == Contents { readings: before + [sample(9)], torn_end: none }
+}
+
+// This is more than a trim and an append make together, which the next test checks.
+const max_changes = 11
+
+test "the crash tests reach the end of an append" {
+  _ = start_log()
+  io.save("log", log_bytes() + record.header(4093, "torn".bytes) + "to".bytes)
+  Disk.power_loss_after = max_changes - 1
+  expect try_add(large(1))
+}
+
+test "a power cut at any step of creating a log" {
+  Disk.power_loss_after = each(0..max_changes)
+  is_confirmed = try_add(large(1))
+  Disk.restart(each(0..16))
+  expect_appending_goes_on(
+    if io.exists("log") or is_confirmed { expect_kept([], large(1), is_confirmed) } else { [] }
+  )
+}
+
+test "a power cut at any step of an append" {
+  before = start_log()
+  Disk.garbles_torn_writes = each(false, true)
+  expect_appending_goes_on(
+    add_through_power_cut(before, large(1), each(0..max_changes), each(0..24))
+  )
+}
+
+test "a power cut at any step of trimming a torn record and appending another" {
+  before = start_log()
+  add(large(1))
+  io.save("log", log_bytes()[..log_bytes().size - 100])
+  Disk.garbles_torn_writes = each(false, true)
+  expect_appending_goes_on(
+    add_through_power_cut(before, large(2), each(0..max_changes), each(0..24))
+  )
+}
+
+test "a power cut after a killed writer left a whole record unsynced" {
+  before = start_log()
+  {
+    var killed = io.open_appender("log")
+    killed.add(record.header(4093, large(1).encode()))
+    killed.sync()
+    killed.add(record.body(4093, large(1).encode()))
+  }
+
+  Disk.power_loss_after = each(0..max_changes)
+  is_confirmed = try_add(large(2))
+  Disk.restart(each(0..16))
+  found = read("log").readings
+  if is_confirmed or found != before {
+    _ = expect_kept(before + [large(1)], large(2), is_confirmed)
+  }
+
+  expect_appending_goes_on(found)
+}
+
+test "a write, a cut or a sync that fails isn't confirmed, and spoils nothing later" {
+  before = start_log()
+  if each(false, true) {
+    io.save("log", log_bytes() + record.header(4093, "torn".bytes) + [1])
+  }
+
+  Fs.failing_changes = [each(0..max_changes)]
+  is_confirmed = try_add(large(1))
+  expect is_confirmed == not Fs.failing_changes.is_empty()
+  Fs.failing_changes = []
+  if each(false, true) { Disk.restart(each(0..8)) }
+  expect_appending_goes_on(expect_kept(before, large(1), is_confirmed))
+}
+
+test "a full disk refuses the reading, and takes it once there's room" {
+  before = start_log()
+  Fs.free_bytes = each(0, 3, 8, 100)
+  expect add(large(1)) fails io.Error { reason: :full, .. }
+  expect read("log").readings == before
+  Fs.free_bytes = 1_000_000
+  expect_appending_goes_on(before)
+}
+
+type Crash { changes: Int where 0 <= it <= max_changes, seed: u16, is_large: Bool }
+type Crashes = List<Crash> where it.size <= 8
+
+test "one power cut after another" (crashes: Crashes, garbles: Bool) {
+  var kept = start_log()
+  Disk.garbles_torn_writes = garbles
+  for number, crash in crashes {
+    new = if crash.is_large { large(number) } else { sample(number) }
+    kept = add_through_power_cut(kept, new, crash.changes, crash.seed)
+  }
+
+  expect_appending_goes_on(kept)
+}
