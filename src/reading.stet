@@ -2,7 +2,9 @@
 import json { Json }
 import time
 
-pub type Tank = Text where is_tank(it), "a tank's name can't be blank or have control characters"
+// A tank's name has no "=", so that a value isn't taken for one when the tank is forgotten.
+pub type Tank = Text
+  where is_tank(it), "a tank's name can't be blank, or have an = or a control character"
 
 // The name of something that was measured, such as pH or nitrate.
 pub type Name = Text where is_name(it)
@@ -39,7 +41,9 @@ pub fn Reading.line(self) -> Text {
   "{@time}\t{@tank}\t{values}"
 }
 
-fn is_tank(text: Str) -> Bool { not text.is_blank() and is_printable(text) }
+fn is_tank(text: Str) -> Bool {
+  not text.is_blank() and is_printable(text) and not text.has('=')
+}
 
 fn is_name(text: Str) -> Bool {
   not text.is_empty() and is_printable(text) and not text.has(' ') and not text.has('=')
