@@ -1,5 +1,8 @@
 // These tests run the real main on a simulated machine.
-import server/scenarios { CommandResult, read_file_bytes, run_command, write_file }
+import server/scenarios {
+  CommandResult, check_all_or_nothing, check_concurrent, power_loss, read_file_bytes, run_command,
+  start_command, write_file,
+}
 
 const add_reef = "log add reef pH=8.20 KH=9 --time 2027-01-06T08:30:00Z"
 const reef_line = "2027-01-06T08:30:00Z\treef\tpH=8.20 KH=9\n"
@@ -104,5 +107,60 @@ test "a missing log is an error, and not an empty one" with scenarios {
   with_tool(() => {
     expect run_command(each("log list", "log check"))
       == CommandResult { exit_code: 3, stderr: "tanklog: \"log\": no such file or folder\n" }
+  })
+}
+
+// ## Crashes, and commands that run at once
+
+type Start = no_file | whole_log | torn_header | torn_body
+
+fn prepare(start: Start) {
+  if start is :no_file { return }
+  add_both()
+  if start is :torn_header { write_file("log", log_bytes()[..second_at + 3]) }
+  if start is :torn_body { write_file("log", log_bytes()[..second_at + 30]) }
+}
+
+test "whatever fails, an add is all or nothing, and lasts once it's confirmed" with scenarios {
+  set_time_limit(120s)
+  with_tool(() => {
+    prepare(each(Start.whole_log, Start.torn_header, Start.torn_body))
+    check_all_or_nothing(add_pond, reads: ["log list"])
+  })
+}
+
+test "whatever fails while a log is created, adding goes on" with scenarios {
+  with_tool(() => {
+    is_confirmed = simulate(() => run_command(add_reef).stdout == "synced reading 1\n")
+    expect run_command(add_pond).exit_code == 0
+    power_loss()
+    listed = run_command("log list").stdout
+    expect listed == reef_line + pond_line or (listed == pond_line and not is_confirmed)
+  })
+}
+
+test "two commands at once act as if one ran after the other" with scenarios {
+  set_time_limit(120s)
+  with_tool(() => {
+    prepare(each(Start.whole_log, Start.torn_body))
+    (first, second) = each((add_reef, add_pond), (add_reef, "log check"), ("log check", add_reef))
+    check_concurrent(first, second, reads: ["log list"])
+  })
+}
+
+test "three writers at once are each told the right place for their reading" with scenarios {
+  with_tool(() => {
+    prepare(each(Start.no_file, Start.torn_body))
+    writers = simulate(only: [], () => {
+      started = List.filled_by(3, i => start_command("log add tank{i} pH=7"))
+      for writer in started { expect writer.wait_for_exit(1h) == 0 }
+      started
+    })
+
+    lines = run_command("log list").stdout.lines().map(line => copy line)
+    for i, writer in writers {
+      place = lines.find_where(line => line.contains("tank{i}")) else panic("a reading is lost")
+      expect writer.stdout() == "synced reading {place + 1}\n"
+    }
   })
 }
