@@ -51,12 +51,17 @@ fn list(path: Path) {
 
 fn check(path: Path) {
   contents = storage.read(path)
-  Console.print("ok: {contents.readings.size.with_noun("reading", "readings")}")
+  Console.print("ok: {counted(contents.readings.size, "reading")}")
   if contents.torn_end is some(torn) { Console.print("the next add will trim {describe(torn)}") }
 }
 
 fn describe(torn: storage.TornEnd) -> Text {
-  "a half-written end of {torn.size.with_noun("byte", "bytes")} at byte {torn.at}"
+  "a half-written end of {counted(torn.size, "byte")} at byte {torn.at}"
+}
+
+// Unlike `with_noun`, this leaves out commas, so that a script can read the number.
+fn counted(count: Size, noun: Str) -> Text {
+  if count == 1 { "1 {noun}" } else { "{count} {noun}s" }
 }
 
 fn warn(message: Str) { Log.line("tanklog: {system.unquoted_line(message)}") }
