@@ -1,4 +1,5 @@
 // The storage engine: opens a log file, recovers it after a crash, and appends readings to it.
+import file_details
 import io
 import ./layout
 import ./reading { Reading }
@@ -40,6 +41,9 @@ pub fn open(path: Path) -> Writer {
   // This is needed even if nothing was changed. A writer that was killed may have left a whole
   // record unsynced, and a power cut mustn't tear that once it's no longer the last.
   file.sync()
+
+  // If the path is a link, that synced the link's folder, and not the one that holds the file.
+  io.sync_parent(file_details.resolve_link(path))
   Writer { file, count: contents.readings.size, trimmed: contents.torn_end }
 }
 

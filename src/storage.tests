@@ -1,3 +1,4 @@
+import file_details
 import system { FakeDisk }
 import time
 
@@ -124,7 +125,7 @@ fn expect_appending_goes_on(before: [Reading]) {
 }
 
 // This is more than a trim and an append make together, which the next test checks.
-const max_changes = 11
+const max_changes = 12
 
 test "the crash tests reach the end of an append" {
   _ = start_log()
@@ -140,6 +141,13 @@ test "a power cut at any step of creating a log" {
   expect_appending_goes_on(
     if io.exists("log") or is_confirmed { expect_kept([], large(1), is_confirmed) } else { [] }
   )
+}
+
+test "a log that was created through a link survives a power cut" {
+  io.make_folders("elsewhere")
+  file_details.make_symlink("elsewhere/real", "log")
+  io.sync_parent("log")
+  expect_appending_goes_on([])
 }
 
 test "a power cut at any step of an append" {
