@@ -12,7 +12,10 @@
 // only as the last few bytes of the file, and one with anything after it has to be damage.
 must not panic
 
+part record_proofs
+
 import crc
+import ./crc_proofs
 
 pub const header_size = 8
 const checksum_size = 4
@@ -28,16 +31,27 @@ pub table Flaw | message: Str {
 pub type Found = whole(payload: [u8]) | unfinished | damaged(Flaw)
 
 // Returns the header of the record that starts at offset `at`.
-pub fn header(at: Size, payload: Payload) -> List<u8> { checked(at, u32(payload.size).le_bytes()) }
+pub fn header(at: Size, payload: Payload) -> List<u8> {
+  claim result == header_bytes(at, payload)
+
+  checked(at, u32(payload.size).le_bytes())
+}
 
 // Returns the body of the record that starts at offset `at`.
-pub fn body(at: Size, payload: Payload) -> List<u8> { checked(at, payload) }
+pub fn body(at: Size, payload: Payload) -> List<u8> {
+  claim header_bytes(at, payload) + result == record_bytes(at, payload)
+
+  checked(at, payload)
+}
 
 // Returns how many bytes of the file a record takes.
 pub fn size_for(payload: [u8]) -> Int { header_size + payload.size + checksum_size }
 
 // Reads the record at offset `at`. `rest` is all of the file from there to its end.
 pub fn read(at: Size, rest: [u8]) -> Found {
+  // Nothing is accepted but the very bytes that a writer would have put here.
+  claim if result is :whole(payload) { rest.starts_with(record_bytes(at, payload)) }
+
   if rest.size <= header_size { return :unfinished }
   if not is_sound(at, rest[..header_size]) { return :damaged(:bad_length) }
 
