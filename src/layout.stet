@@ -1,4 +1,6 @@
 // The bytes of a whole log: a signature, and then records, one after another.
+must not panic
+
 import ./record
 
 // The last character is the version of the format.
@@ -14,6 +16,37 @@ pub data Scan { entries: List<Entry>, end: Size }
 pub type Damage = bad_signature | bad_record(at: Size, flaw: record.Flaw)
 
 pub fn scan(file: [u8]) -> Scan fails Damage {
+  // Take any file that begins with some written records. If it's accepted, they all come back first
+  // and in order, and none of their bytes counts as half-written.
+  claim every written: List<record.Payload> {
+    if succeeds and file.starts_with(log_bytes(written, written.size)) {
+      result.end >= log_bytes(written, written.size).size
+        and result.entries.size >= written.size
+        and every i in 0..written.size { result.entries[i].payload == written[i] }
+    }
+  }
+
+  // If an unfinished record follows them, it is accepted, and ends just there. If a damaged one
+  // does, it's refused just there. record_proofs.stet says which records those are.
+  claim every written: List<record.Payload> {
+    end = log_bytes(written, written.size).size
+    if file.starts_with(log_bytes(written, written.size)) {
+      match record.read(end, file[end..]) {
+        :unfinished => succeeds and result.end == end and result.entries.size == written.size
+        :damaged(_) => fails :bad_record(position, _) and position == end
+        :whole(_) => true
+      }
+    }
+  }
+
+  claim if succeeds { result.end <= file.size }
+
+  prove every written: List<record.Payload> {
+    log_bytes(written, written.size).starts_with(signature)
+  } by {
+    log_only_grows(written, 0, written.size)
+  }
+
   if not file.starts_with(signature) {
     if is_unfinished_signature(file) { return Scan { entries: [], end: 0 } }
     fail :bad_signature
@@ -21,6 +54,29 @@ pub fn scan(file: [u8]) -> Scan fails Damage {
 
   var entries = List<Entry>(), at: Size = signature.size
   loop {
+    invariant at <= file.size
+    invariant every written: List<record.Payload> {
+      if file.starts_with(log_bytes(written, written.size)) {
+        end = log_bytes(written, written.size).size
+        (every i in 0..min(entries.size, written.size) { entries[i].payload == written[i] })
+          and if entries.size <= written.size {
+            at == log_bytes(written, entries.size).size
+          } else {
+            at >= end and record.read(end, file[end..]) is :whole(_)
+          }
+      }
+    }
+
+    prove every written: List<record.Payload> {
+      if file.starts_with(log_bytes(written, written.size)) and entries.size < written.size {
+        record.read(at, file[at..]) is :whole(found)
+          and found == written[entries.size]
+          and at + 12 + found.size == log_bytes(written, entries.size + 1).size
+      }
+    } by {
+      next_record_is_whole(file, written, entries.size)
+    }
+
     match record.read(at, file[at..]) {
       :whole(payload) => {
         entries.push(Entry { at, payload })
@@ -37,4 +93,36 @@ pub fn scan(file: [u8]) -> Scan fails Damage {
 fn is_unfinished_signature(file: [u8]) -> Bool {
   file.size <= signature.size
     and every i in 0..file.size { file[i] == signature[i] or file[i] == 0 }
+}
+
+// The log that the first `count` of these payloads make.
+pub spec fn log_bytes(written: [record.Payload], count: Int) -> [u8] {
+  decreases count
+
+  if not 0 < count <= written.size { return signature }
+  before = log_bytes(written, count - 1)
+  before + record.record_bytes(before.size, written[count - 1])
+}
+
+proof fn log_only_grows(written: [record.Payload], fewer: Int, more: Int) {
+  require 0 <= fewer <= more <= written.size
+
+  claim log_bytes(written, more).starts_with(log_bytes(written, fewer))
+
+  if fewer < more { log_only_grows(written, fewer, more - 1) }
+}
+
+proof fn next_record_is_whole(file: [u8], written: [record.Payload], count: Size) {
+  require file.starts_with(log_bytes(written, written.size)), count < written.size
+
+  claim log_bytes(written, count + 1).size <= file.size
+  claim log_bytes(written, count + 1).size
+    == log_bytes(written, count).size + 12 + written[count].size
+  claim record.read(log_bytes(written, count).size, file[log_bytes(written, count).size..])
+      is :whole(found)
+    and found == written[count]
+
+  log_only_grows(written, count + 1, written.size)
+  at = log_bytes(written, count).size
+  record.reads_back(at, written[count], file[at..])
 }
