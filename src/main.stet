@@ -37,6 +37,10 @@ fn new_reading(tank: reading.Tank, words: ValueWords, options: Add) -> Reading {
 }
 
 fn add(path: Path, new: Reading) {
+  claim before Console.print(_) {
+    any storage.Writer.append(_, appended) returned _ { appended == new }
+  }
+
   writer = storage.open(path)
   if writer.trimmed is some(torn) { warn("trimmed {describe(torn)}") }
   number = writer.append(new).count

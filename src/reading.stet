@@ -29,6 +29,8 @@ pub fn decode(payload: [u8]) -> Reading? {
   json.decode_saved<Reading>(payload) catch _ { none }
 }
 
+pub proof fn reads_back(reading: Reading) { claim decode(reading.encode()) == reading }
+
 // Reads a value such as "pH=7.2".
 pub fn parse_value(text: Str) -> Value? {
   (name, number) = text.cut('=')

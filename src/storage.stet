@@ -22,9 +22,12 @@ pub unique type Writer {
   pub readonly count: Size,        // how many readings it holds, all of them synced
   pub readonly trimmed: TornEnd?,  // what `open` cut off
 }
+  claim @file.synced_size == @file.size
 
 // Returns what a log holds, without changing it.
 pub fn read(path: Path) -> Contents {
+  claim never uses files except [files.read, io.File.lock]
+
   file = io.open(path)
   file.lock(shared: true)  // Without this, an append in progress would look like a crash.
   parse(file.read_all())
@@ -33,9 +36,36 @@ pub fn read(path: Path) -> Contents {
 // Opens a log for appending, and creates it if it's missing. Nothing is written until the whole
 // file has been checked.
 pub fn open(path: Path) -> Writer {
+  claim never uses files except [
+    files.read,
+    io.open_appender,
+    io.Appender.cut_to,
+    io.Appender.add,
+    io.Appender.sync,
+    io.sync_parent,
+  ]
+  claim io.File.read_all.calls.size <= 1
+
+  // A file that's refused keeps every byte.
+  claim if fails Refused(_) {
+    io.Appender.cut_to never called
+      and io.Appender.add never called
+      and io.Appender.sync never called
+  }
+
+  // No cut reaches into the whole records that the file was found to begin with.
+  claim before io.Appender.cut_to(_, size) {
+    any io.File.read_all(_, _) returned bytes {
+      every written: List<record.Payload> {
+        whole = layout.log_bytes(written, written.size)
+        if bytes.starts_with(whole) { size >= whole.size }
+      }
+    }
+  }
+
   var file = io.open_appender(path)
   contents = parse(file.file.read_all())
-  if contents.torn_end is some(torn) { trim(edit file, torn.at) }
+  if contents.torn_end is some(torn) { trim(edit file, torn) }
   if file.size == 0 { file.add(layout.signature) }
 
   // This is needed even if nothing was changed. A writer that was killed may have left a whole
@@ -50,30 +80,48 @@ pub fn open(path: Path) -> Writer {
 // Appends a reading, and returns the writer once it's synced. If this fails, the reading may or may
 // not be in the log. The writer is gone then, so the only way on is to `open` it, which recovers.
 pub fn Writer.append(take self, new: Reading) -> Writer {
+  // It adds just this reading's record, and all of that is synced.
+  claim if succeeds {
+    result.file.added == old @file.added + record.record_bytes(old @file.size, new.encode())
+      and result.file.synced_size == result.file.size
+  }
+
+  // Nothing is written behind bytes that a power cut could still tear.
+  claim before io.Appender.add(log, _) { log.synced_size == log.size }
+
   payload = record.Payload.of(new.encode()) else fail TooLarge {}
-  at = @file.size
+  var file = take @file
+  at = file.size
 
   // Don't merge these writes. A power cut could then keep the body and lose the header, and nothing
   // could tell that from a corrupted length.
-  @file.add(record.header(at, payload))
-  @file.sync()
-  @file.add(record.body(at, payload))
-  @file.sync()
+  file.add(record.header(at, payload))
+  file.sync()
+  file.add(record.body(at, payload))
+  file.sync()
 
-  @count += 1
-  self
+  Writer { file, count: @count + 1, trimmed: @trimmed }
 }
 
-// Cuts off the half-written record at `at`: the body, and then the header. A power cut in the
+// Cuts off a half-written record: the body, and then the header. A power cut in the
 // middle of a single cut could leave the body behind a header of zeros, which would look like
 // damage.
-fn trim(edit file: io.Appender, at: Size) {
-  file.cut_to(min(at + record.header_size, file.size))
+fn trim(edit file: io.Appender, torn: TornEnd) {
+  file.cut_to(torn.at + min(torn.size, record.header_size))
   file.sync()
-  file.cut_to(at)
+  file.cut_to(torn.at)
 }
 
 fn parse(bytes: [u8]) -> Contents fails Refused {
+  claim every written: List<record.Payload> {
+    whole = layout.log_bytes(written, written.size)
+    if succeeds and bytes.starts_with(whole) {
+      result.readings.size >= written.size
+        and (every i in 0..written.size { reading.decode(written[i]) == result.readings[i] })
+        and (result.torn_end is not some(torn) or torn.at >= whole.size)
+    }
+  }
+
   found = layout.scan(bytes) catch damage {
     fail match damage {
       :bad_signature => Refused { at: 0, reason: "it doesn't start with a tank log's signature" }
