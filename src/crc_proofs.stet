@@ -42,6 +42,7 @@ proof fn four_bytes_at_once(register: u32, bytes: [u8]) {
   claim Crc.register_after(register, polynomial, bytes, 4)
     == Crc.shift_bits(register ^ bytes.load_le32(0), polynomial, 32)
 
+  // Each eight shifts take in the word's low byte, and move the next one down into its place.
   word = bytes.load_le32(0)
   low_byte_first(register, word)
   low_byte_first(Crc.register_after(register, polynomial, bytes, 1), word >> 8)

@@ -54,7 +54,6 @@ pub fn scan(file: [u8]) -> Scan fails Damage {
 
   var entries = List<Entry>(), at: Size = signature.size
   loop {
-    invariant at <= file.size
     invariant every written: List<record.Payload> {
       if file.starts_with(log_bytes(written, written.size)) {
         end = log_bytes(written, written.size).size

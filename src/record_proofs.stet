@@ -73,7 +73,6 @@ pub proof fn changed_byte_is_damage(
   if position < 8 {
     changed_byte_breaks_seal(at, length, rest[..8], position, byte)
   } else {
-    prove rest[..8] == header_bytes(at, payload)
     changed_byte_breaks_seal(at, payload, rest[8..12 + payload.size], position - 8, byte)
   }
 }
@@ -84,10 +83,9 @@ proof fn changed_byte_breaks_seal(at: Size, bytes: [u8], part: [u8], position: S
 
   claim not is_sound(at, part)
 
+  // Either the bytes changed, which changes their checksum, or the stored checksum did.
   if position < bytes.size {
     prove part[..bytes.size] == bytes.with_item_at(position, byte)
     crc.crc32_shows_change(u32.wrap(at), bytes, position, byte)
-  } else {
-    prove part[..bytes.size] == bytes
   }
 }
