@@ -15,3 +15,18 @@
 4. A file that's refused keeps every byte.
 5. A corrupted length never makes a record in the middle pass for an unfinished last one.
 6. Two commands that run at once never lose or mix up each other's readings.
+
+## Other rules
+- A reading has one or more values, each with a different name. Any name will do, if it has no space,
+  `=` or control character. Case counts, so `pH` and `ph` are two names.
+- A value is a plain decimal, such as `7.20` or `-120`. It's kept as typed, and has no range or unit.
+- A tank's name isn't blank, and has no `=` or control character.
+- A time is RFC 3339 with any offset, and is listed in UTC. The default is now, to the second.
+- Readings are listed in the order that they were added, whatever their times. Repeats are kept.
+- Damage is reported at the first byte of its record, counting from 0. Only the first is reported,
+  and `list` then prints no readings.
+- A file without the signature is refused as damaged at byte 0. An empty file is an empty log, and so
+  is one of up to 8 bytes that has only parts of the signature and zeros.
+- A record whose checksums are right but that holds no reading is refused, even if it's the last.
+- `list` and `check` fail on a missing file.
+- A command waits, with no time limit, while another is adding to the same log.
