@@ -6,7 +6,8 @@
   nothing, so they're safe on a backup or a read-only copy.
 - **What if the last record decays after it was confirmed?** The spec only speaks of damage earlier
   in the file. A last record with a sound header and a bad body is just what a power cut can leave,
-  so it's trimmed, with a warning. A bad header with a body after it is refused, even at the end.
+  so it's trimmed, with a warning. A bad header with a body after it is refused, even at the end, and so
+  is a body with bytes missing from inside it, since the gap may have swallowed other records.
 
 ## Rules that must always hold
 1. A reading that I was told is synced comes back intact and in order, whenever the crash came.

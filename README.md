@@ -37,6 +37,10 @@ crash can only leave at most 8 stray bytes, or a sound header whose body reaches
 Those are trimmed. Anything else is damage, even a long run of zeros at the end, since that may have
 been confirmed readings. src/record.stet has the details, and src/storage.stet is the engine.
 
+A record with bytes missing from inside it can reach the end of the file too. But a crash never moves
+bytes. So if such a body has the start of a reading's JSON, or its end, anywhere but where the header
+says, that's damage as well.
+
 ## What's proved
 
 About the scan of any file's bytes:
@@ -62,6 +66,9 @@ About the engine:
 ## What it can't tell
 
 - Damage to several bytes has about one chance in four billion of matching a checksum.
-- A log that another program cut short looks like one that was never longer.
+- A log that another program cut short looks like one that was never longer. A gap that leaves less
+  than the file's last 9 bytes can look the same.
+- If a gap runs from one record's body into the last one's, and what's left is exactly as long as the
+  first of them was, it looks like a last record that decayed, and is trimmed.
 - If a writer is killed before its last sync, the disk then fails to save that record, and a later
   `add` succeeds, the loss only shows after a restart. The log is then refused as damaged there.

@@ -72,6 +72,29 @@ test "every command refuses a corrupted length, and leaves the file alone" with 
   })
 }
 
+test "every command refuses a record with bytes missing, and keeps the one after it"
+    with scenarios {
+  with_tool(() => {
+    for values in [
+      "reef pH=8.1",
+      "reef pH=8.2 KH=9 Ca=420 Mg=1350 NO3=5 PO4=0.03 temp=25.5",
+      "pond pH=7",
+    ] {
+      expect run_command("log add {values}").exit_code == 0
+    }
+
+    // The second record's length now reaches past the third, and past the end of the file.
+    damaged = log_bytes()[..196] + log_bytes()[310..]
+    write_file("log", damaged)
+    stderr = "tanklog: log is damaged at byte 105: "
+      + "bytes are missing from a record. Nothing was changed.\n"
+    for command in ["log check", "log list", add_reef] {
+      expect run_command(command) == CommandResult { exit_code: 1, stderr }
+      expect log_bytes() == damaged
+    }
+  })
+}
+
 test "a file that isn't a log is left alone" with scenarios {
   with_tool(() => {
     write_file("log", "hi\n")

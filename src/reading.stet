@@ -31,6 +31,22 @@ pub fn decode(payload: [u8]) -> Reading? {
 
 pub proof fn reads_back(reading: Reading) { claim decode(reading.encode()) == reading }
 
+// A payload starts with `opening`, and ends with a digit and `closing`. These are its edges. JSON
+// escapes the quotes in a name, so neither can appear anywhere else in it.
+const opening: [u8] = `{"tank":"`.bytes
+const closing: [u8] = `"}]}`.bytes
+
+// `bytes` were found where a payload of `size` bytes was to be written. Returns whether they have
+// an edge where that payload wouldn't. A crash loses bytes but never moves them, so this is damage.
+pub fn has_misplaced_edge(bytes: [u8], size: Int) -> Bool {
+  any at in 1..bytes.size {
+    bytes[at..].starts_with(opening)
+      or (bytes[at - 1].is_digit()
+        and bytes[at..].starts_with(closing)
+        and at + closing.size != size)
+  }
+}
+
 // Reads a value such as "pH=7.2".
 pub fn parse_value(text: Str) -> Value? {
   (name, number) = text.cut('=')

@@ -19,6 +19,30 @@ test "a reading comes back as it was, and is listed on one line" (
   expect reading.line().lines().size == 1 and reading.line().count("\t") == 2
 }
 
+// Names that are made of these come as near to a payload's edges as a name can.
+table Piece | text: Str {
+  quote     | `"`
+  backslash | `\`
+  digit     | "7"
+  brace     | `{`
+  opening   | `{"tank":"`
+  closing   | `"}]}`
+  brackets  | `}]}`
+}
+
+test "a payload has an edge at each end, and nowhere else" (pieces: List<Piece>, number: Int) {
+  name = if pieces.is_empty() { "x" } else { pieces.map(piece => piece.text).join("") }
+  payload = Reading {
+    tank: name,
+    time: time.Timestamp.from_nanos(number),
+    values: [Value { name: "pH", number: "7" }, Value { name, number: "{number}" }],
+  }.encode()
+
+  expect not has_misplaced_edge(payload, payload.size)
+  expect has_misplaced_edge([0] + payload[..9], payload.size)
+  expect has_misplaced_edge(payload[payload.size - 5..], payload.size)
+}
+
 test "a payload that breaks a rule isn't a reading" {
   expect decode("") is none
   expect decode(stored.replace("8.20", "high")) is none

@@ -47,6 +47,13 @@ pub fn body(at: Size, payload: Payload) -> List<u8> {
 // Returns how many bytes of the file a record takes.
 pub fn size_for(payload: [u8]) -> Int { header_size + payload.size + checksum_size }
 
+// Returns the size of the payload that a header announces.
+pub fn payload_size(header: [u8]) -> Size {
+  require header.size == header_size
+
+  Size(header.load_le32(0))
+}
+
 // Reads the record at offset `at`. `rest` is all of the file from there to its end.
 pub fn read(at: Size, rest: [u8]) -> Found {
   // Nothing is accepted but the very bytes that a writer would have put here.
@@ -55,7 +62,7 @@ pub fn read(at: Size, rest: [u8]) -> Found {
   if rest.size <= header_size { return :unfinished }
   if not is_sound(at, rest[..header_size]) { return :damaged(:bad_length) }
 
-  end = header_size + Int(rest.load_le32(0)) + checksum_size
+  end = header_size + payload_size(rest[..header_size]) + checksum_size
   if end > rest.size { return :unfinished }
   if is_sound(at, rest[header_size..end]) { return :whole(rest[header_size..end - checksum_size]) }
 

@@ -92,12 +92,16 @@ pub fn Writer.append(take self, new: Reading) -> Writer {
   payload = record.Payload.of(new.encode()) else fail TooLarge {}
   var file = take @file
   at = file.size
+  body = record.body(at, payload)
+  if reading.has_misplaced_edge(body, payload.size) {
+    panic("this reading would look like damage if a crash tore it")
+  }
 
   // Don't merge these writes. A power cut could then keep the body and lose the header, and nothing
   // could tell that from a corrupted length.
   file.add(record.header(at, payload))
   file.sync()
-  file.add(record.body(at, payload))
+  file.add(body)
   file.sync()
 
   Writer { file, count: @count + 1, trimmed: @trimmed }
@@ -137,9 +141,21 @@ fn parse(bytes: [u8]) -> Contents fails Refused {
     readings.push(stored)
   }
 
-  torn_size = bytes.size - found.end
+  torn = bytes[found.end..]
+  if has_lost_bytes(torn) {
+    fail Refused { at: found.end, reason: "bytes are missing from a record" }
+  }
+
   Contents {
     readings,
-    torn_end: if torn_size > 0 { TornEnd { at: found.end, size: torn_size } } else { none },
+    torn_end: if torn.size > 0 { TornEnd { at: found.end, size: torn.size } } else { none },
   }
+}
+
+// If bytes go missing from inside a record, its length can reach past the records after it, and it
+// scans as unfinished. But what followed the gap has moved up, which no crash does.
+fn has_lost_bytes(torn: [u8]) -> Bool {
+  if torn.size <= record.header_size { return false }
+  size = record.payload_size(torn[..record.header_size])
+  reading.has_misplaced_edge(torn[record.header_size..], size)
 }

@@ -78,6 +78,80 @@ test "reading a missing log doesn't create it" {
   expect not io.exists("log")
 }
 
+// ## Bytes that are missing or extra
+
+// Returns where each record starts, followed by where the log ends.
+fn add_with_name_sizes(name_sizes: [Size]) -> List<Size> {
+  var offsets: List<Size> = [8]
+  for number, name_size in name_sizes {
+    add(sample(number, name_size))
+    offsets.push(log_bytes().size)
+  }
+
+  offsets
+}
+
+test "a run of bytes that's missing before the last record is refused, at its record" {
+  set_time_limit(120s)
+  offsets = add_with_name_sizes([1, each(1, 120), 1])
+  whole = log_bytes()
+  last_body = offsets[2] + 8
+  for from in 8..offsets[2] {
+    // With less than the last 9 bytes left, it's the same as a log that was cut short.
+    for to in from + 1..=whole.size - 9 {
+      damaged = whole[..from] + whole[to..]
+      index = offsets.count(offset => offset <= damaged.common_prefix(whole).size) - 1
+      (start, end) = (offsets[index], offsets[index + 1])
+
+      // Two bodies that are spliced into one of just the right size look like one that decayed,
+      // unless the splice has the start of both.
+      has_one_start =
+        (from > start + 8 and to > last_body) or (from == start + 8 and to >= last_body)
+      if has_one_start and damaged.size == end {
+        expect parse(damaged).torn_end == TornEnd { at: start, size: end - start }
+      } else {
+        expect parse(damaged) fails Refused { at, .. } and at == start
+      }
+    }
+  }
+}
+
+test "missing bytes are refused even if the record after them is half-written" {
+  offsets = add_with_name_sizes([200, 1])
+  whole = log_bytes()
+  for size in offsets[1]..whole.size {
+    expect parse(whole[..30] + whole[200..size]) fails Refused { at: 8, .. }
+  }
+
+  // Here the first record's end is gone too, so only the start of the second reading shows it.
+  for size in offsets[1] + 8 + 9..whole.size {
+    expect parse(whole[..30] + whole[offsets[1]..size]) fails Refused { at: 8, .. }
+  }
+}
+
+test "bytes that are put in before the last record are refused, at their record" {
+  offsets = add_with_name_sizes([1, 120, 1])
+  whole = log_bytes()
+  extra = List.filled(each(1, 8, 200), each(u8(0), 'x'))
+  for position in 8..=offsets[2] {
+    damaged = whole[..position] + extra + whole[position..]
+    index = offsets.count(offset => offset <= damaged.common_prefix(whole).size) - 1
+    expect parse(damaged) fails Refused { at, .. } and at == offsets[index]
+  }
+}
+
+test "a half-written reading is trimmed even if its names look like other readings" {
+  inner = sample(1).encode().into_text() else panic("JSON is text")
+  name: Text = each(inner, `7"}]}`, `7\"}]}`, `}]}`, `{"tank":"`, `{`)
+  add(Reading { ..sample(2), tank: name, values: [reading.Value { name, number: "7" }] })
+  whole = log_bytes()
+  for size in 16..whole.size - 4 {
+    expect parse(whole[..size]).torn_end == TornEnd { at: 8, size: size - 8 }
+    zeroed = whole[..size] + List.filled(whole.size - size, u8(0))
+    expect parse(zeroed).torn_end == TornEnd { at: 8, size: whole.size - 8 }
+  }
+}
+
 // ## Crashes
 
 // A reading that covers several sectors and blocks, so that a power cut can tear it.
