@@ -242,15 +242,24 @@ test "a power cut at any step of trimming a torn record and appending another" {
   )
 }
 
+// Does what a writer does that's killed after this many bytes of its record, before it syncs them.
+fn kill_writer_after(size: Size, new: Reading) {
+  var killed = io.open_appender("log")
+  (header, body) =
+    (record.header(killed.size, new.encode()), record.body(killed.size, new.encode()))
+  killed.add(header.first_items(size))
+  if size <= header.size { return }
+  killed.sync()
+  killed.add(body.first_items(size - header.size))
+}
+
+fn kill_writer_before_last_sync(new: Reading) {
+  kill_writer_after(Size(record.size_for(new.encode())), new)
+}
+
 test "a power cut after a killed writer left a whole record unsynced" {
   before = start_log()
-  {
-    var killed = io.open_appender("log")
-    killed.add(record.header(4093, large(1).encode()))
-    killed.sync()
-    killed.add(record.body(4093, large(1).encode()))
-  }
-
+  kill_writer_before_last_sync(large(1))
   Disk.power_loss_after = each(0..max_changes)
   is_confirmed = try_add(large(2))
   Disk.restart(each(0..16))
@@ -297,4 +306,50 @@ test "one power cut after another" (crashes: Crashes, garbles: Bool) {
   }
 
   expect_appending_goes_on(kept)
+}
+
+// ## A killed writer, and then a disk that fails to save what it wrote
+
+// The next add's sync is the one that fails. What it didn't save still reads back, from the cache.
+fn fail_to_save() {
+  Disk.failing_syncs = 1
+  expect add(sample(2)) fails io.Error { .. }
+  expect Disk.has_lost_writes()
+}
+
+// This is the last limit in README.md. Nothing can tell the unsaved record from a confirmed one.
+test "an unsaved record that a later add follows is refused after a restart, and nothing is cut" {
+  before = start_log()
+  kill_writer_before_last_sync(large(1))
+  fail_to_save()
+  later = each(sample(3), large(3))
+  expect open("log").append(later).count == 3
+  expect read("log").readings == before + [large(1), later]
+
+  cached = log_bytes()
+  seed = each(0..8)
+  Disk.restart(seed)
+  found = log_bytes()
+  if seed > 0 and found == cached { return }  // The disk saved it after all.
+
+  expect read("log") fails Refused { at: 4093, .. }
+  expect add(sample(4)) fails Refused { at: 4093, .. }
+  expect log_bytes() == found
+  expect parse(found[..4093]) == Contents { readings: before, torn_end: none }
+}
+
+test "an unsaved record is trimmed, if the loss shows before the next add" {
+  before = start_log()
+  kill_writer_before_last_sync(large(1))
+  fail_to_save()
+  if each(false, true) { Disk.restart(0) } else { Disk.drop_cache() }
+  expect_appending_goes_on(before)
+}
+
+test "an unsaved part of a record is trimmed, and spoils nothing later" {
+  before = start_log()
+  kill_writer_after(each(3, 8, 4500), large(1))
+  Disk.failing_syncs = 1
+  expect add(sample(2)) fails io.Error { .. }
+  expect_appending_goes_on(before)
 }
