@@ -58,15 +58,22 @@ pub fn open(path: Path) -> Writer {
     any io.File.read_all(_, _) returned bytes {
       every written: List<record.Payload> {
         whole = layout.log_bytes(written, written.size)
-        if bytes.starts_with(whole) { size >= whole.size }
+        if written.size > 0 and bytes.starts_with(whole) { size >= whole.size }
       }
     }
   }
 
   var file = io.open_appender(path)
-  contents = parse(file.file.read_all())
+  bytes = file.file.read_all()
+  contents = parse(bytes)
   if contents.torn_end is some(torn) { trim(edit file, torn) }
-  if file.size == 0 { file.add(layout.signature) }
+
+  // A signature with nothing after it may be one that the disk failed to save. It would still read
+  // back, but a restart would lose it, and every reading that's added behind it.
+  if bytes.size <= layout.signature.size {
+    file.cut_to(0)
+    file.add(layout.signature)
+  }
 
   // This is needed even if nothing was changed. A writer that was killed may have left a whole
   // record unsynced, and a power cut mustn't tear that once it's no longer the last.

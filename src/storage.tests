@@ -217,6 +217,23 @@ test "a power cut at any step of creating a log" {
   )
 }
 
+// A garbled signature can't be told from someone else's small file, and no reading was confirmed.
+test "a power cut that garbles a new log is survived, unless it hits the signature" {
+  Disk.garbles_torn_writes = true
+  Disk.power_loss_after = each(0..max_changes)
+  is_confirmed = try_add(large(1))
+  Disk.restart(each(0..24))
+  if not io.exists("log") and not is_confirmed { return }
+
+  found = log_bytes()
+  if found.size <= 8 and any i, byte in found { byte != 0 and byte != layout.signature[i] } {
+    expect not is_confirmed
+    expect add(sample(2)) fails Refused { at: 0, .. }
+  } else {
+    expect_appending_goes_on(expect_kept([], large(1), is_confirmed))
+  }
+}
+
 test "a log that was created through a link survives a power cut" {
   io.make_folders("elsewhere")
   file_details.make_symlink("elsewhere/real", "log")
@@ -352,4 +369,21 @@ test "an unsaved part of a record is trimmed, and spoils nothing later" {
   Disk.failing_syncs = 1
   expect add(sample(2)) fails io.Error { .. }
   expect_appending_goes_on(before)
+}
+
+test "an unsaved signature is written again" {
+  {
+    var killed = io.open_appender("log")
+    killed.add(layout.signature)
+  }
+
+  Disk.failing_syncs = 1
+  if each(false, true) {
+    expect add(sample(2)) fails io.Error { .. }
+  } else {
+    expect io.sync("log") fails io.Error { .. }
+    expect Disk.has_lost_writes()
+  }
+
+  expect_appending_goes_on([])
 }
