@@ -39,6 +39,22 @@ pub fn scan(file: [u8]) -> Scan fails Damage {
     }
   }
 
+  // Nothing is made up: what comes before `end` is just the log of the records that are returned.
+  claim if succeeds and file.starts_with(signature) {
+    file[..result.end] == log_bytes(result.payloads(), result.entries.size)
+      and (every entry in result.entries { entry.payload.size <= 0xffff_ffff })
+      and (every i, entry in result.entries { entry.at == log_bytes(result.payloads(), i).size })
+      and record.read(result.end, file[result.end..]) is :unfinished
+  }
+
+  claim if not file.starts_with(signature) {
+    if is_torn_signature(file) {
+      succeeds and result.end == 0 and result.entries.is_empty()
+    } else {
+      fails :bad_signature
+    }
+  }
+
   claim if succeeds { result.end <= file.size }
 
   prove every written: List<record.Payload> {
@@ -66,6 +82,12 @@ pub fn scan(file: [u8]) -> Scan fails Damage {
       }
     }
 
+    spec payloads = payloads_of(entries)
+
+    invariant every entry in entries { entry.payload.size <= 0xffff_ffff }
+    invariant file[..at] == log_bytes(payloads, entries.size)
+    invariant every i, entry in entries { entry.at == log_bytes(payloads, i).size }
+
     prove every written: List<record.Payload> {
       if file.starts_with(log_bytes(written, written.size)) and entries.size < written.size {
         record.read(at, file[at..]) is :whole(found)
@@ -80,6 +102,11 @@ pub fn scan(file: [u8]) -> Scan fails Damage {
       :whole(payload) => {
         entries.push(Entry { at, payload })
         at += record.size_for(payload)
+        prove every count in 0..=payloads.size {
+          log_bytes(payloads_of(entries), count) == log_bytes(payloads, count)
+        } by {
+          later_payloads_are_ignored(payloads, payloads_of(entries), count)
+        }
       }
       :unfinished => return Scan { entries, end: at }
       :damaged(flaw) => fail :bad_record(at, flaw)
@@ -94,8 +121,16 @@ fn is_unfinished_signature(file: [u8]) -> Bool {
     and every i in 0..file.size { file[i] == signature[i] or file[i] == 0 }
 }
 
+pub spec fn is_torn_signature(file: [u8]) -> Bool {
+  file.size <= 8 and every i, byte in file { byte == 0 or byte == "TANKLOG1".bytes[i] }
+}
+
+pub spec fn Scan.payloads(self) -> [[u8]] { payloads_of(@entries) }
+
+spec fn payloads_of(entries: [Entry]) -> [[u8]] { entries.map(entry => entry.payload) }
+
 // The log that the first `count` of these payloads make.
-pub spec fn log_bytes(written: [record.Payload], count: Int) -> [u8] {
+pub spec fn log_bytes(written: [[u8]], count: Int) -> [u8] {
   decreases count
 
   if not 0 < count <= written.size { return signature }
@@ -109,6 +144,14 @@ proof fn log_only_grows(written: [record.Payload], fewer: Int, more: Int) {
   claim log_bytes(written, more).starts_with(log_bytes(written, fewer))
 
   if fewer < more { log_only_grows(written, fewer, more - 1) }
+}
+
+pub proof fn later_payloads_are_ignored(fewer: [[u8]], more: [[u8]], count: Int) {
+  require fewer.is_prefix_of(more), 0 <= count <= fewer.size
+
+  claim log_bytes(more, count) == log_bytes(fewer, count)
+
+  if count > 0 { later_payloads_are_ignored(fewer, more, count - 1) }
 }
 
 proof fn next_record_is_whole(file: [u8], written: [record.Payload], count: Size) {

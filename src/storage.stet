@@ -27,6 +27,22 @@ pub unique type Writer {
 // Returns what a log holds, without changing it.
 pub fn read(path: Path) -> Contents {
   claim never uses files except [files.read, io.File.lock]
+  claim before io.File.read_all(_, _) { io.File.lock returned _ }
+
+  // It returns or refuses just what `parse` does, given this file's bytes.
+  claim io.File.read_all.calls.size <= 1
+  claim if not fails io.Error(_) {
+    any io.File.read_all(file, _) returned bytes {
+      file.name == path.display()
+        and if succeeds {
+          parse(bytes) returns contents and contents == result
+        } else {
+          fails Refused(refusal) and parse(bytes) fails refusal
+        }
+    }
+  }
+
+  claim if fails io.Error(_) { io.File.read_all never returned _ }
 
   file = io.open(path)
   file.lock(shared: true)  // Without this, an append in progress would look like a crash.
@@ -45,6 +61,21 @@ pub fn open(path: Path) -> Writer {
     io.sync_parent,
   ]
   claim io.File.read_all.calls.size <= 1
+
+  // It refuses just what `parse` does, given this file's bytes, and otherwise counts its readings.
+  claim every io.File.read_all(file, _) returned bytes {
+    file.name == path.display()
+      and if parse(bytes) returns contents {
+        fails io.Error(_)
+          or (succeeds
+            and result.count == contents.readings.size
+            and result.trimmed == contents.torn_end)
+      } else {
+        fails Refused(refusal) and parse(bytes) fails refusal
+      }
+  }
+
+  claim if not fails io.Error(_) { io.File.read_all returned _ }
 
   // A file that's refused keeps every byte.
   claim if fails Refused(_) {
@@ -133,6 +164,38 @@ fn parse(bytes: [u8]) -> Contents fails Refused {
     }
   }
 
+  // Nothing is made up: the readings are just those of the records that the scan found.
+  claim if succeeds {
+    layout.scan(bytes) returns found
+      and are_stored_as(result.readings, found.payloads())
+      and result.is_torn_between(found.end, bytes.size)
+  }
+
+  // Take a file that begins with some readings, and has no more whole records. If the rest is
+  // half-written, it opens with just those readings. If not, it's refused just where they end.
+  claim every written: List<record.Payload> {
+    every readings: List<Reading> {
+      whole = layout.log_bytes(written, written.size)
+      if bytes.starts_with(whole) and are_stored_as(readings, written) {
+        match record.read(whole.size, bytes[whole.size..]) {
+          :whole(_) => true
+          :unfinished if not has_lost_bytes(bytes[whole.size..]) => succeeds
+            and result.readings == readings
+            and result.is_torn_between(whole.size, bytes.size)
+          else => fails Refused { at, .. } and at == whole.size
+        }
+      }
+    }
+  }
+
+  claim if not bytes.starts_with(layout.signature) {
+    if layout.is_torn_signature(bytes) {
+      succeeds and result.readings.is_empty() and result.is_torn_between(0, bytes.size)
+    } else {
+      fails Refused { at: 0, .. }
+    }
+  }
+
   found = layout.scan(bytes) catch damage {
     fail match damage {
       :bad_signature => Refused { at: 0, reason: "it doesn't start with a tank log's signature" }
@@ -156,6 +219,21 @@ fn parse(bytes: [u8]) -> Contents fails Refused {
   Contents {
     readings,
     torn_end: if torn.size > 0 { TornEnd { at: found.end, size: torn.size } } else { none },
+  }
+}
+
+// Whether these payloads hold these readings, one each and in order.
+pub spec fn are_stored_as(readings: [Reading], payloads: [[u8]]) -> Bool {
+  readings.size == payloads.size
+    and every i in 0..readings.size { reading.decode(payloads[i]) == readings[i] }
+}
+
+// Whether just the bytes from `from` up to `to` are reported as half-written.
+pub spec fn Contents.is_torn_between(self, from: Int, to: Int) -> Bool {
+  if @torn_end is some(torn) {
+    torn.at == from and torn.size == to - from and from < to
+  } else {
+    from == to
   }
 }
 
