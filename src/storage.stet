@@ -97,13 +97,10 @@ pub fn open(path: Path) -> Writer {
   var file = io.open_appender(path)
   bytes = file.file.read_all()
   contents = parse(bytes)
-  if contents.torn_end is some(torn) { trim(edit file, torn) }
-
-  // A signature with nothing after it may be one that the disk failed to save. It would still read
-  // back, but a restart would lose it, and every reading that's added behind it.
   if bytes.size <= layout.signature.size {
-    file.cut_to(0)
-    file.add(layout.signature)
+    write_signature(edit file)
+  } else if contents.torn_end is some(torn) {
+    trim(edit file, torn)
   }
 
   // This is needed even if nothing was changed. A writer that was killed may have left a whole
@@ -143,6 +140,15 @@ pub fn Writer.append(take self, new: Reading) -> Writer {
   file.sync()
 
   Writer { file, count: @count + 1, trimmed: @trimmed }
+}
+
+// Starts a log that has at most its signature. Even a whole one is written again, since the disk
+// may have failed to save it. It would still read back, but a restart would lose it, and with it
+// every reading that's added behind it.
+fn write_signature(edit file: io.Appender) {
+  file.sync()  // Otherwise a header that a killed writer cut off could come back behind zeros.
+  file.cut_to(0)
+  file.add(layout.signature)
 }
 
 // Cuts off a half-written record: the body, and then the header. A power cut in the

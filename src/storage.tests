@@ -288,6 +288,26 @@ test "a power cut after a killed writer left a whole record unsynced" {
   expect_appending_goes_on(found)
 }
 
+test "a power cut after a killed writer left its trim unsynced" {
+  before: List<Reading> = if each(false, true) { start_log() } else { [] }
+  _ = open("log")
+  end = log_bytes().size
+  kill_writer_after(100, large(1))
+  io.sync("log")
+  {
+    var killed = io.open_appender("log")
+    killed.cut_to(end + 8)
+    if each(false, true) {
+      killed.sync()
+      killed.cut_to(end)
+    }
+  }
+
+  expect_appending_goes_on(
+    add_through_power_cut(before, sample(2), each(0..max_changes), each(0..24))
+  )
+}
+
 test "a write, a cut or a sync that fails isn't confirmed, and spoils nothing later" {
   before = start_log()
   if each(false, true) {
