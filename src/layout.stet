@@ -20,7 +20,8 @@ pub fn scan(file: [u8]) -> Scan fails Damage {
   // and in order, and none of their bytes counts as half-written.
   claim every written: List<record.Payload> {
     if succeeds and file.starts_with(log_bytes(written, written.size)) {
-      result.end >= log_bytes(written, written.size).size
+      (result.end == log_bytes(written, written.size).size
+          or result.end >= log_bytes(written, written.size).size + 12)
         and result.entries.size >= written.size
         and every i in 0..written.size { result.entries[i].payload == written[i] }
     }
@@ -77,7 +78,7 @@ pub fn scan(file: [u8]) -> Scan fails Damage {
           and if entries.size <= written.size {
             at == log_bytes(written, entries.size).size
           } else {
-            at >= end and record.read(end, file[end..]) is :whole(_)
+            at >= end + 12 and record.read(end, file[end..]) is :whole(_)
           }
       }
     }

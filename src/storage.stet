@@ -1,6 +1,7 @@
 // The storage engine: opens a log file, recovers it after a crash, and appends readings to it.
 import file_details
 import io
+import ./crash
 import ./layout
 import ./reading { Reading }
 import ./record
@@ -21,8 +22,15 @@ pub unique type Writer {
   file: io.Appender,
   pub readonly count: Size,        // how many readings it holds, all of them synced
   pub readonly trimmed: TornEnd?,  // what `open` cut off
+  found: ProofOnly<List<u8>>,      // the file as `open` found it
+  pub readonly payloads: ProofOnly<List<List<u8>>>,
 }
   claim @file.synced_size == @file.size
+  // The file has the records of `payloads` and nothing else, and `count` counts them.
+  claim @file.contents(@found) == layout.log_bytes(@payloads, @payloads.size)
+  claim @file.size == @file.contents(@found).size
+  claim @count == @payloads.size
+  claim every payload in @payloads { payload.size <= 0xffff_ffff }
 
 // Returns what a log holds, without changing it.
 pub fn read(path: Path) -> Contents {
@@ -94,9 +102,33 @@ pub fn open(path: Path) -> Writer {
     }
   }
 
+  // Whatever state an earlier crash left the disk in, no cut or write makes it any less safe.
+  claim before io.Appender.cut_to(log, size) {
+    every disk: crash.Disk {
+      if may_be(disk, log) { disk.after_cut(size).is_as_safe_as(disk) }
+    }
+  }
+
+  claim before io.Appender.add(log, data) {
+    data == layout.signature and log.size == 0 and every disk: crash.Disk {
+      if may_be(disk, log) { disk.after_add(data).is_as_safe_as(disk) }
+    }
+  }
+
+  // The writer starts from a synced file, which still has every whole record that it had.
+  claim if succeeds {
+    is_synced() and io.sync_parent returned _ and any io.File.read_all(_, _) returned bytes {
+      result.found == bytes
+        and layout.scan(bytes) returns scan
+        and result.payloads == scan.payloads()
+    }
+  }
+
   var file = io.open_appender(path)
   bytes = file.file.read_all()
   contents = parse(bytes)
+  if bytes.size != file.size { fail file.file.error(:changed) }  // Something ignored the lock.
+
   if bytes.size <= layout.signature.size {
     write_signature(edit file)
   } else if contents.torn_end is some(torn) {
@@ -109,7 +141,13 @@ pub fn open(path: Path) -> Writer {
 
   // If the path is a link, that synced the link's folder, and not the one that holds the file.
   io.sync_parent(file_details.resolve_link(path))
-  Writer { file, count: contents.readings.size, trimmed: contents.torn_end }
+  Writer {
+    file,
+    count: contents.readings.size,
+    trimmed: contents.torn_end,
+    found: proof_only(bytes),
+    payloads: proof_only(layout.scan(bytes).payloads()),
+  }
 }
 
 // Appends a reading, and returns the writer once it's synced. If this fails, the reading may or may
@@ -124,7 +162,23 @@ pub fn Writer.append(take self, new: Reading) -> Writer {
   // Nothing is written behind bytes that a power cut could still tear.
   claim before io.Appender.add(log, _) { log.synced_size == log.size }
 
+  // At each step, a crash can tear only the new record. At the end, that one is settled too.
+  claim never uses files except [io.Appender.add, io.Appender.sync]
+  claim before io.Appender.add(log, data) {
+    has_synced_writes()
+      and crash.synced(log.contents(@found)).after_add(data).keeps(@payloads, new.encode())
+  }
+
+  claim if succeeds {
+    has_synced_writes()
+      and result.found == old @found
+      and result.payloads == old @payloads + [new.encode()]
+  }
+
   payload = record.Payload.of(new.encode()) else fail TooLarge {}
+  spec payloads = @payloads + [payload]
+  proof layout.later_payloads_are_ignored(@payloads, payloads, @payloads.size)
+
   var file = take @file
   at = file.size
   body = record.body(at, payload)
@@ -139,7 +193,30 @@ pub fn Writer.append(take self, new: Reading) -> Writer {
   file.add(body)
   file.sync()
 
-  Writer { file, count: @count + 1, trimmed: @trimmed }
+  Writer {
+    file,
+    count: @count + 1,
+    trimmed: @trimmed,
+    found: @found,
+    payloads: proof_only(payloads),
+  }
+}
+
+spec fn has_synced_writes() -> Bool {
+  after io.Appender.add(_, _) returned _ { io.Appender.sync returned _ }
+}
+
+// Until `open` first syncs, the file may have changes that a killed writer left unsynced.
+spec fn is_synced() -> Bool {
+  io.Appender.sync returned _
+    and has_synced_writes()
+    and (after io.Appender.cut_to(_, _) returned _ { io.Appender.sync returned _ })
+}
+
+// Whether the disk may be in this state, going by what `open` has read and done so far.
+spec fn may_be(disk: crash.Disk, log: io.Appender) -> Bool {
+  (every io.File.read_all(_, _) returned found { disk.bytes == log.contents(found) })
+    and (not is_synced() or disk == crash.synced(disk.bytes))
 }
 
 // Starts a log that has at most its signature. Even a whole one is written again, since the disk
