@@ -133,13 +133,14 @@ spec fn payloads_of(entries: [Entry]) -> [[u8]] { entries.map(entry => entry.pay
 // The log that the first `count` of these payloads make.
 pub spec fn log_bytes(written: [[u8]], count: Int) -> [u8] {
   decreases count
+  claim if 0 <= count <= written.size { result.size >= 8 + 12 * count }
 
   if not 0 < count <= written.size { return signature }
   before = log_bytes(written, count - 1)
   before + record.record_bytes(before.size, written[count - 1])
 }
 
-proof fn log_only_grows(written: [record.Payload], fewer: Int, more: Int) {
+pub proof fn log_only_grows(written: [record.Payload], fewer: Int, more: Int) {
   require 0 <= fewer <= more <= written.size
 
   claim log_bytes(written, more).starts_with(log_bytes(written, fewer))

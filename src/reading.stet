@@ -39,11 +39,38 @@ const closing: [u8] = `"}]}`.bytes
 // `bytes` were found where a payload of `size` bytes was to be written. Returns whether they have
 // an edge where that payload wouldn't. A crash loses bytes but never moves them, so this is damage.
 pub fn has_misplaced_edge(bytes: [u8], size: Int) -> Bool {
+  claim result == shows_misplaced_edge(bytes, size)
+
   any at in 1..bytes.size {
     bytes[at..].starts_with(opening)
       or (bytes[at - 1].is_digit()
         and bytes[at..].starts_with(closing)
         and at + closing.size != size)
+  }
+}
+
+pub spec fn shows_misplaced_edge(bytes: [u8], size: Int) -> Bool {
+  any at in 1..bytes.size {
+    starts_reading(bytes, at) or (ends_reading(bytes, at + 4) and at + 4 != size)
+  }
+}
+
+pub spec fn starts_reading(bytes: [u8], at: Int) -> Bool {
+  appears_at(bytes, `{"tank":"`.bytes, at)
+}
+
+pub spec fn ends_reading(bytes: [u8], end: Int) -> Bool {
+  end >= 5 and appears_at(bytes, `"}]}`.bytes, end - 4) and '0' <= bytes[end - 5] <= '9'
+}
+
+pub proof fn zeros_make_no_edge(written: [u8], left: [u8], size: Int) {
+  require left.size <= written.size, every i, byte in left { byte == written[i] or byte == 0 }
+
+  claim if shows_misplaced_edge(left, size) { shows_misplaced_edge(written, size) }
+
+  prove every at in 1..left.size {
+    (not starts_reading(left, at) or starts_reading(written, at))
+      and (not ends_reading(left, at + 4) or ends_reading(written, at + 4))
   }
 }
 

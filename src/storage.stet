@@ -1,4 +1,6 @@
 // The storage engine: opens a log file, recovers it after a crash, and appends readings to it.
+part storage_proofs
+
 import file_details
 import io
 import ./crash
@@ -173,6 +175,11 @@ pub fn Writer.append(take self, new: Reading) -> Writer {
     has_synced_writes()
       and result.found == old @found
       and result.payloads == old @payloads + [new.encode()]
+  }
+
+  // No record is begun that would look like damage if it were cut short.
+  claim before io.Appender.add(_, _) {
+    not reading.shows_misplaced_edge(record.sealed(@file.size, new.encode()), new.encode().size)
   }
 
   payload = record.Payload.of(new.encode()) else fail TooLarge {}
