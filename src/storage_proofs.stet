@@ -72,6 +72,32 @@ pub proof fn lost_bytes_are_no_fluke(settled: [record.Payload], next: record.Pay
   )
 }
 
+// However many bytes are missing behind a header, a later reading that still has its start is never
+// trimmed with them. Nor is a body whose end has moved. The file is refused at that header.
+pub proof fn gap_is_refused(
+  settled: [record.Payload],
+  readings: [Reading],
+  next: record.Payload,
+  left: [u8],
+  position: Size,
+) {
+  spec whole = layout.log_bytes(settled, settled.size)
+
+  require left.size <= Size.max_items(), are_stored_as(readings, settled)
+  require left.starts_with(whole + record.header_bytes(whole.size, next))
+
+  spec body = left[whole.size + 8..]
+
+  require (position > 0 and reading.starts_reading(body, position))
+    or (position != next.size and reading.ends_reading(body, position))
+
+  // The exception is a checksum that matches all the same.
+  claim body.starts_with(record.sealed(whole.size, body.first_items(next.size)))
+    or (parse(left) fails Refused { at, .. } and at == whole.size)
+
+  prove reading.shows_misplaced_edge(body, next.size)
+}
+
 // Whether the bytes that a crash spoiled pass for something else: for another file in place of the
 // signature, for another payload with the right checksum, or for the edge of a reading.
 spec fn is_fluke(settled: [[u8]], next: [u8], left: [u8]) -> Bool {
