@@ -6,6 +6,9 @@ import time
 import ./reading { Reading }
 import ./storage
 
+// Only the engine touches the log, so its claims cover every command.
+claim never uses files except [storage.read, storage.open, storage.Writer.append]
+
 // Keeps water chemistry readings in a log that survives crashes.
 data Options { file: cli.File, command: Command }
 
@@ -37,9 +40,17 @@ fn new_reading(tank: reading.Tank, words: ValueWords, options: Add) -> Reading {
 }
 
 fn add(path: Path, new: Reading) {
-  claim before Console.print(_) {
-    any storage.Writer.append(_, appended) returned _ { appended == new }
+  // It confirms the reading only once it's synced, and by the place that it has from then on.
+  claim before Console.print(line) {
+    any storage.Writer.append(_, appended) returned writer {
+      appended == new
+        and line == "synced reading {writer.count}"
+        and storage.is_always_at(writer.file_bytes(), writer.count, new)
+    }
   }
+
+  claim storage.Writer.append.calls.size <= 1
+  claim if succeeds { Console.print.calls.size == 1 }
 
   writer = storage.open(path)
   if writer.trimmed is some(torn) { warn("trimmed {describe(torn)}") }
@@ -48,9 +59,24 @@ fn add(path: Path, new: Reading) {
 }
 
 fn list(path: Path) {
+  // Line N is reading N.
+  claim if succeeds {
+    any storage.read(from) returned contents { from == path and has_printed(contents.readings) }
+  }
+
   contents = storage.read(path)
-  for stored in contents.readings { Console.print(stored.line()) }
+  for done, stored in contents.readings {
+    invariant has_printed(contents.readings[..done])
+
+    Console.print(stored.line())
+  }
+
   if contents.torn_end is some(torn) { warn("the next add will trim {describe(torn)}") }
+}
+
+spec fn has_printed(readings: [Reading]) -> Bool {
+  Console.print.calls.size == readings.size
+    and every i, stored in readings { Console.print.calls[i].args.t == stored.line() }
 }
 
 fn check(path: Path) {

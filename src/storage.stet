@@ -177,6 +177,8 @@ pub fn Writer.append(take self, new: Reading) -> Writer {
       and result.payloads == old @payloads + [new.encode()]
   }
 
+  claim if succeeds { is_always_at(result.file_bytes(), result.count, new) }
+
   // No record is begun that would look like damage if it were cut short.
   claim before io.Appender.add(_, _) {
     not reading.shows_misplaced_edge(record.sealed(@file.size, new.encode()), new.encode().size)
@@ -186,6 +188,7 @@ pub fn Writer.append(take self, new: Reading) -> Writer {
   spec payloads = @payloads + [payload]
   proof layout.later_payloads_are_ignored(@payloads, payloads, @payloads.size)
 
+  proof last_keeps_its_place(payloads, new)
   var file = take @file
   at = file.size
   body = record.body(at, payload)
@@ -206,6 +209,17 @@ pub fn Writer.append(take self, new: Reading) -> Writer {
     trimmed: @trimmed,
     found: @found,
     payloads: proof_only(payloads),
+  }
+}
+
+pub spec fn Writer.file_bytes(self) -> [u8] { @file.contents(@found) }
+
+// Whether this is reading `number`, counting from 1, of any log that opens and begins with `bytes`.
+pub spec fn is_always_at(bytes: [u8], number: Int, new: Reading) -> Bool {
+  every later: List<u8> {
+    if later.starts_with(bytes) and parse(later) returns contents {
+      contents.readings.get(number - 1) == new
+    }
   }
 }
 

@@ -98,6 +98,21 @@ pub proof fn gap_is_refused(
   prove reading.shows_misplaced_edge(body, next.size)
 }
 
+proof fn last_keeps_its_place(written: [record.Payload], new: Reading) {
+  require written.size > 0, written[written.size - 1] == new.encode()
+
+  claim is_always_at(layout.log_bytes(written, written.size), written.size, new)
+
+  prove every later: List<u8> {
+    if later.starts_with(layout.log_bytes(written, written.size))
+        and parse(later) returns contents {
+      contents.readings.get(written.size - 1) == new
+    }
+  } by {
+    reading.reads_back(new)
+  }
+}
+
 // Whether the bytes that a crash spoiled pass for something else: for another file in place of the
 // signature, for another payload with the right checksum, or for the edge of a reading.
 spec fn is_fluke(settled: [[u8]], next: [u8], left: [u8]) -> Bool {
