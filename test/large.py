@@ -21,6 +21,15 @@ def record(at, number):
     return b"".join(part + struct.pack("<I", zlib.crc32(part, at)) for part in parts)
 
 
+def expect_refused(damaged, at):
+    log.write_bytes(damaged)
+    for arguments in [["check"], ["list"], ["add", "reef", "pH=7"]]:
+        result = run(*arguments)
+        assert result.returncode == 1 and result.stdout == ""
+        assert f"damaged at byte {at}:" in result.stderr
+        assert log.read_bytes() == damaged
+
+
 data = bytearray(b"TANKLOG1")
 for number in range(COUNT):
     if number == COUNT // 2:
@@ -36,15 +45,17 @@ assert run("list").stdout == "".join(f"{TIME}\treef\tpH=7.{n}\n" for n in range(
 
 # The middle record is given the length that would make it end just where the file does.
 struct.pack_into("<I", data, middle, len(data) - middle - 12)
-log.write_bytes(data)
-for arguments in [["check"], ["list"], ["add", "reef", "pH=7"]]:
-    result = run(*arguments)
-    assert result.returncode == 1 and result.stdout == ""
-    assert f"damaged at byte {middle}:" in result.stderr
-    assert log.read_bytes() == data
+expect_refused(data, middle)
 
 # One reading that's about as large as a command line can be.
 log.unlink()
 tank, values = "t" * 100_000, [f"value{n}={n}" for n in range(20_000)]
 assert run("add", tank, *values, "--time", TIME).returncode == 0
 assert run("list").stdout == f"{TIME}\t{tank}\t{' '.join(values)}\n"
+
+# Most of it goes missing, so that its length reaches past a thousand later readings.
+data = bytearray(log.read_bytes())
+end = len(data)
+for number in range(1000):
+    data += record(len(data), number)
+expect_refused(data[:100] + data[end:], 8)
