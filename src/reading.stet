@@ -49,6 +49,7 @@ pub fn has_misplaced_edge(bytes: [u8], size: Int) -> Bool {
   }
 }
 
+// The same test, for proofs.
 pub spec fn shows_misplaced_edge(bytes: [u8], size: Int) -> Bool {
   any at in 1..bytes.size {
     starts_reading(bytes, at) or (ends_reading(bytes, at + 4) and at + 4 != size)

@@ -22,10 +22,10 @@ pub data Contents { readings: List<Reading>, torn_end: TornEnd? }
 // A log that's open for appending. Every other reader and writer waits until it's dropped.
 pub unique type Writer {
   file: io.Appender,
-  pub readonly count: Size,        // how many readings it holds, all of them synced
-  pub readonly trimmed: TornEnd?,  // what `open` cut off
-  found: ProofOnly<List<u8>>,      // the file as `open` found it
-  pub readonly payloads: ProofOnly<List<List<u8>>>,
+  pub readonly count: Size,             // how many readings it holds, all of them synced
+  pub readonly trimmed: TornEnd?,       // what `open` cut off
+  found: ProofOnly<List<u8>>,           // the file as `open` found it
+  payloads: ProofOnly<List<List<u8>>>,  // those of all its records
 }
   claim @file.synced_size == @file.size
   // The file has the records of `payloads` and nothing else, and `count` counts them.
@@ -177,6 +177,7 @@ pub fn Writer.append(take self, new: Reading) -> Writer {
       and result.payloads == old @payloads + [new.encode()]
   }
 
+  // Its count is the new reading's place, whatever is added later.
   claim if succeeds { is_always_at(result.file_bytes(), result.count, new) }
 
   // No record is begun that would look like damage if it were cut short.
@@ -187,8 +188,8 @@ pub fn Writer.append(take self, new: Reading) -> Writer {
   payload = record.Payload.of(new.encode()) else fail TooLarge {}
   spec payloads = @payloads + [payload]
   proof layout.later_payloads_are_ignored(@payloads, payloads, @payloads.size)
-
   proof last_keeps_its_place(payloads, new)
+
   var file = take @file
   at = file.size
   body = record.body(at, payload)
@@ -258,6 +259,7 @@ fn trim(edit file: io.Appender, torn: TornEnd) {
   file.cut_to(torn.at)
 }
 
+// Returns what a file's bytes hold. storage_proofs.stet applies this to crashes and gaps.
 fn parse(bytes: [u8]) -> Contents fails Refused {
   claim every written: List<record.Payload> {
     whole = layout.log_bytes(written, written.size)
