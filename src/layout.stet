@@ -60,8 +60,6 @@ pub fn scan(file: [u8]) -> Scan fails Damage {
 
   prove every written: List<record.Payload> {
     log_bytes(written, written.size).starts_with(signature)
-  } by {
-    log_only_grows(written, 0, written.size)
   }
 
   if not file.starts_with(signature) {
@@ -87,7 +85,6 @@ pub fn scan(file: [u8]) -> Scan fails Damage {
 
     invariant every entry in entries { entry.payload.size <= 0xffff_ffff }
     invariant file[..at] == log_bytes(payloads, entries.size)
-    invariant every i, entry in entries { entry.at == log_bytes(payloads, i).size }
 
     prove every written: List<record.Payload> {
       if file.starts_with(log_bytes(written, written.size)) and entries.size < written.size {

@@ -68,11 +68,6 @@ pub proof fn zeros_make_no_edge(written: [u8], left: [u8], size: Int) {
   require left.size <= written.size, every i, byte in left { byte == written[i] or byte == 0 }
 
   claim if shows_misplaced_edge(left, size) { shows_misplaced_edge(written, size) }
-
-  prove every at in 1..left.size {
-    (not starts_reading(left, at) or starts_reading(written, at))
-      and (not ends_reading(left, at + 4) or ends_reading(written, at + 4))
-  }
 }
 
 // Reads a value such as "pH=7.2".

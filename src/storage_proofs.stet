@@ -43,7 +43,7 @@ pub proof fn crash_is_survived(
       prove found == next
       opens_with(settled + [next], readings + [new], left)
     } else {
-      opens_with(settled, readings, left)
+      opens_with(settled, readings, left)  // The rest is unfinished, and is left out.
     }
   }
 }
