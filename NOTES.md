@@ -12,6 +12,9 @@
   writer is killed before its last sync, and the disk then fails to save that record, a later `add`
   can be confirmed and yet be out of reach after a restart, behind the damage. The file is refused
   and left alone. Ruling that out would take a copy of the file at each add, or a new format.
+- **How far does rule 3 go when bytes are missing?** A few gaps that reach into the last record leave
+  just what a crash could, and README.md lists them. Those are trimmed, with a warning. Telling them
+  apart would take a new format.
 
 ## Rules that must always hold
 1. A reading that I was told is synced comes back intact and in order, whenever the crash came.
@@ -28,8 +31,8 @@
 - A tank's name isn't blank, and has no `=` or control character.
 - A time is RFC 3339 with any offset, and is listed in UTC. The default is now, to the second.
 - Readings are listed in the order that they were added, whatever their times. Repeats are kept.
-- Damage is reported at the first byte of its record, counting from 0. Only the first is reported,
-  and `list` then prints no readings.
+- Damage is reported at the first byte of its record, counting from 0. Only one place is reported:
+  the first bad checksum, or else the first other fault. `list` then prints no readings.
 - A file without the signature is refused as damaged at byte 0. An empty file is an empty log, and so
   is one of up to 8 bytes that has only parts of the signature and zeros.
 - A record whose checksums are right but that holds no reading is refused, even if it's the last.

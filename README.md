@@ -43,32 +43,62 @@ says, that's damage as well.
 
 ## What's proved
 
-About the scan of any file's bytes:
-- Whole records are found again, intact and in order, if what follows them is nothing, a torn header
-  or a body that's cut short. A reading decodes to what was encoded.
-- A length that's changed to any other value, under its old checksum, is refused at that record,
-  provided that a byte follows the header. So is any one changed byte in a record before the last.
-- A record with an intact header and anything after it is never taken for an unfinished one.
+About crashes, on the disk that src/crash.stet describes. There a power cut keeps the bytes that
+haven't changed since the last sync. It may cut short, zero or garble all the rest.
+- Each write and cut of an `add` keeps the log in a safe state, from any safe state that an earlier
+  kill or power cut left. A new log is safe, and so is one after a sync or a crash.
+- If what a crash leaves of a safe log opens, it has every earlier reading, intact and in order, and
+  at most one more.
+- It does open, with just those readings and perhaps the new one, unless the spoiled bytes happen to
+  match the checksum, spell a reading's start or end, or garble a new log's signature. Zeros can only
+  do the first of those, and a kill none.
+- `add` prints `synced reading N` only once its record is synced. That reading is then the Nth of any
+  log that opens and still begins with those bytes, and `list` prints the Nth reading on line N.
 
-About the engine:
-- A file that's refused is never cut or written, and a trim never reaches into a whole record.
-- An append that succeeds has added exactly its record and synced it, and only then does `add` say so.
+About opening any file, by any command:
+- The readings are just those that its whole records hold, in order. None is made up or repeated, and
+  a reading decodes to what was encoded.
+- Readings that are followed by nothing, or by a half-written record, are accepted, and the
+  half-written end is just the rest. If a damaged record follows them, the file is refused at that
+  record's first byte. A file without the signature is refused at byte 0, unless it's a torn one.
+- A length that's changed to any other value, under its old checksum, is damage, provided that a byte
+  follows the header. So is any one changed byte in a record before the last.
+- A record with an intact header and more bytes than its length is never taken for an unfinished one.
+  Nor is one with bytes missing, if a later reading's start, or a reading's end, has moved up into
+  its body. That's refused at the record, unless its checksum still matches.
+- A file that's refused is never cut or written, a trim never reaches into a whole record, and `list`
+  and `check` read through a function that can't write.
+
+The proofs stop at the calls of `io.Appender`, which are trusted to do as the model says. They don't
+cover a write or a sync that fails, the file's name in its folder, or another program that writes the
+file. The steps are proved one by one, and no single claim follows a log through a run of crashes.
+
+## What's checked on every add
+
+A reading's JSON mustn't look like the start or the end of one anywhere but at its own ends. JSON's
+escapes should see to that, and tests try awkward names. If it did, `add` would panic before it wrote
+any of that record.
 
 ## What's only tested
 
-- That this order of writes and syncs survives a crash, and that the trim lets appending go on. The
-  tests cut the power at each step on a simulated disk, which tears, zeroes and garbles sectors. They
-  also fail writes and syncs, and kill the real program.
-- Commands that run at once, damage to several bytes, and the signature.
-- That the engine opens or refuses a file just as the scan of its bytes says, with that position.
-- The command line, and all that's printed.
+- That a disk behaves like the model, and that adding goes on after a crash. The tests cut the power at
+  each step on a simulated disk, which tears, zeroes and garbles sectors, and kill the real program.
+- Writes, cuts and syncs that fail, a full disk, and that a new log's name survives a power cut.
+- That a reading's JSON has that start and that end, and so that a gap shows. The tests take every run
+  of bytes out of small logs, if it starts before the last record and spares the last 9 bytes.
+- Commands that run at once, extra bytes, and other damage to several bytes.
+- The command line, the exit codes, the text of a listed reading, and all other messages.
 
 ## What it can't tell
 
 - Damage to several bytes has about one chance in four billion of matching a checksum.
+- Garbage from a power cut could spell a reading's start or end, or land on a new log's signature. The
+  file is then refused, and not trimmed. The earlier readings can be rescued as above.
 - A log that another program cut short looks like one that was never longer. A gap that leaves less
-  than the file's last 9 bytes can look the same.
+  than the file's last 9 bytes can look the same, and so can one just before a half-written record
+  that has less than 9 bytes of its JSON.
 - If a gap runs from one record's body into the last one's, and what's left is exactly as long as the
   first of them was, it looks like a last record that decayed, and is trimmed.
 - If a writer is killed before its last sync, the disk then fails to save that record, and a later
-  `add` succeeds, the loss only shows after a restart. The log is then refused as damaged there.
+  `add` succeeds, the loss only shows after a restart. The log is then refused as damaged there, and
+  the later reading may be lost too. A test shows that it's refused, and that nothing is cut.
