@@ -6,8 +6,8 @@
   nothing, so they're safe on a backup or a read-only copy.
 - **What if the last record decays after it was confirmed?** The spec only speaks of damage earlier
   in the file. A last record with a sound header and a bad body is just what a power cut can leave,
-  so it's trimmed, with a warning. A bad header with a body after it is refused, even at the end, and so
-  is a body with bytes missing from inside it, since the gap may have swallowed other records.
+  so it's trimmed, with a warning. A bad header with a body after it is refused, even at the end.
+  So is a body with bytes missing from inside it, since the gap may have swallowed other records.
 - **Does rule 1 have to outlast a disk that fails to save?** The spec only speaks of crashes. If a
   writer is killed before its last sync, and the disk then fails to save that record, a later `add`
   can be confirmed and yet be out of reach after a restart, behind the damage. The file is refused

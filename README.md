@@ -81,11 +81,11 @@ any of that record.
 
 ## What's only tested
 
-- That a disk behaves like the model, and that adding goes on after a crash. The tests cut the power at
-  each step on a simulated disk, which tears, zeroes and garbles sectors, and kill the real program.
+- Whole runs of crashes, and that adding goes on after them. The tests cut the power at each step on
+  a simulated disk, which tears, zeroes and garbles sectors, and kill the real program.
 - Writes, cuts and syncs that fail, a full disk, and that a new log's name survives a power cut.
 - That a reading's JSON has that start and that end, and so that a gap shows. The tests take every run
-  of bytes out of small logs, if it starts before the last record and spares the last 9 bytes.
+  of bytes out of small logs, if it starts in a record before the last and spares the last 9 bytes.
 - Commands that run at once, extra bytes, and other damage to several bytes.
 - The command line, the exit codes, the text of a listed reading, and all other messages.
 
@@ -95,8 +95,8 @@ any of that record.
 - Garbage from a power cut could spell a reading's start or end, or land on a new log's signature. The
   file is then refused, and not trimmed. The earlier readings can be rescued as above.
 - A log that another program cut short looks like one that was never longer. A gap that leaves less
-  than the file's last 9 bytes can look the same, and so can one just before a half-written record
-  that has less than 9 bytes of its JSON.
+  than the file's last 9 bytes can look the same, and so can one that takes a record's end,
+  if all that follows is a half-written record without the start of its JSON.
 - If a gap runs from one record's body into the last one's, and what's left is exactly as long as the
   first of them was, it looks like a last record that decayed, and is trimmed.
 - If a writer is killed before its last sync, the disk then fails to save that record, and a later
