@@ -1,7 +1,7 @@
 // These tests run the real main on a simulated machine.
 import server/scenarios {
-  CommandResult, check_all_or_nothing, check_concurrent, power_loss, read_file_bytes, run_command,
-  start_command, write_file,
+  CommandResult, check_all_or_nothing, check_concurrent, main_host, power_loss, read_file_bytes,
+  run_command, start_command, write_file,
 }
 
 const add_reef = "log add reef pH=8.20 KH=9 --time 2027-01-06T08:30:00Z"
@@ -53,6 +53,21 @@ test "list and check report a half-written end, and add trims it" with scenarios
     expect run_command(add_pond)
       == CommandResult { stdout: "synced reading 2\n", stderr: "tanklog: trimmed {end}" }
     expect run_command("log list") == CommandResult { stdout: reef_line + pond_line }
+  })
+}
+
+test "an add that cuts off a decayed last reading says so, even if it then fails" with scenarios {
+  with_tool(() => {
+    add_both()
+    decayed = log_bytes().replace("-0.5", "-0.6")
+    write_file("log", decayed)
+
+    // The file and its folder are synced between the two cuts. The sync after those fails.
+    main_host().edit_disk(disk => { disk.syncs_before_failure = 2 })
+    result = run_command(add_reef)
+    expect result.exit_code == 3
+    expect log_bytes() == decayed[..second_at]
+    expect result.stderr.contains("{decayed.size - second_at} bytes at byte {second_at}\n")
   })
 }
 
