@@ -167,6 +167,16 @@ test "whatever fails, an add is all or nothing, and lasts once it's confirmed" w
   })
 }
 
+test "whatever fails, an add has warned of all that it cut off" with scenarios {
+  with_tool(() => {
+    prepare(each(Start.torn_header, Start.torn_body))
+    before = log_bytes()
+    result = simulate(() => run_command(add_reef))
+    expect log_bytes().starts_with(before)
+      or result.stderr.contains("{before.size - second_at} bytes at byte {second_at}\n")
+  })
+}
+
 test "whatever fails while a log is created, adding goes on" with scenarios {
   with_tool(() => {
     is_confirmed = simulate(() => run_command(add_reef).stdout == "synced reading 1\n")

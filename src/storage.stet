@@ -104,6 +104,12 @@ pub fn open(path: Path) -> Writer {
     }
   }
 
+  // Nothing is cut off without a warning first, but for a signature that's written again.
+  claim before io.Appender.cut_to(_, _) {
+    Log.line returned _
+      or any io.File.read_all(_, _) returned bytes { bytes.is_empty() or bytes == layout.signature }
+  }
+
   // Whatever state an earlier crash left the disk in, no cut or write makes it any less safe.
   claim before io.Appender.cut_to(log, size) {
     every disk: crash.Disk {
