@@ -1,8 +1,8 @@
 // The command that drives the storage engine.
 import cli
 import io
-import system
 import time
+import ./messages { counted, warn }
 import ./reading { Reading }
 import ./storage
 
@@ -52,9 +52,7 @@ fn add(path: Path, new: Reading) {
   claim storage.Writer.append.calls.size <= 1
   claim if succeeds { Console.print.calls.size == 1 }
 
-  writer = storage.open(path)
-  if writer.trimmed is some(torn) { warn("trimmed {describe(torn)}") }
-  number = writer.append(new).count
+  number = storage.open(path).append(new).count
   Console.print("synced reading {number}")
 }
 
@@ -71,7 +69,7 @@ fn list(path: Path) {
     Console.print(stored.line())
   }
 
-  if contents.torn_end is some(torn) { warn("the next add will trim {describe(torn)}") }
+  if contents.torn_end is some(torn) { warn("the next add will trim {torn.describe()}") }
 }
 
 spec fn has_printed(readings: [Reading]) -> Bool {
@@ -82,19 +80,8 @@ spec fn has_printed(readings: [Reading]) -> Bool {
 fn check(path: Path) {
   contents = storage.read(path)
   Console.print("ok: {counted(contents.readings.size, "reading")}")
-  if contents.torn_end is some(torn) { Console.print("the next add will trim {describe(torn)}") }
+  if contents.torn_end is some(torn) { Console.print("the next add will trim {torn.describe()}") }
 }
-
-fn describe(torn: storage.TornEnd) -> Text {
-  "a half-written end of {counted(torn.size, "byte")} at byte {torn.at}"
-}
-
-// Unlike `with_noun`, this leaves out commas, so that a script can read the number.
-fn counted(count: Size, noun: Str) -> Text {
-  if count == 1 { "1 {noun}" } else { "{count} {noun}s" }
-}
-
-fn warn(message: Str) { Log.line("tanklog: {system.unquoted_line(message)}") }
 
 fn report(exit_code: u8, message: Str) -> u8 {
   warn(message)

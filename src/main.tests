@@ -51,7 +51,7 @@ test "list and check report a half-written end, and add trims it" with scenarios
     expect log_bytes() == torn
 
     expect run_command(add_pond)
-      == CommandResult { stdout: "synced reading 2\n", stderr: "tanklog: trimmed {end}" }
+      == CommandResult { stdout: "synced reading 2\n", stderr: "tanklog: trimming {end}" }
     expect run_command("log list") == CommandResult { stdout: reef_line + pond_line }
   })
 }

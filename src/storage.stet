@@ -5,6 +5,7 @@ import file_details
 import io
 import ./crash
 import ./layout
+import ./messages { counted, warn }
 import ./reading { Reading }
 import ./record
 
@@ -17,13 +18,16 @@ pub data TooLarge {}
 // The bytes at the end of a file that a crash left half-written.
 pub data TornEnd { at: Size, size: Size }
 
+pub fn TornEnd.describe(self) -> Text {
+  "a half-written end of {counted(@size, "byte")} at byte {@at}"
+}
+
 pub data Contents { readings: List<Reading>, torn_end: TornEnd? }
 
 // A log that's open for appending. Every other reader and writer waits until it's dropped.
 pub unique type Writer {
   file: io.Appender,
   pub readonly count: Size,             // how many readings it holds, all of them synced
-  pub readonly trimmed: TornEnd?,       // what `open` cut off
   found: ProofOnly<List<u8>>,           // the file as `open` found it
   payloads: ProofOnly<List<List<u8>>>,  // those of all its records
 }
@@ -60,7 +64,7 @@ pub fn read(path: Path) -> Contents {
 }
 
 // Opens a log for appending, and creates it if it's missing. Nothing is written until the whole
-// file has been checked.
+// file has been checked. A half-written end is trimmed, with a warning.
 pub fn open(path: Path) -> Writer {
   claim never uses files except [
     files.read,
@@ -76,10 +80,7 @@ pub fn open(path: Path) -> Writer {
   claim every io.File.read_all(file, _) returned bytes {
     file.name == path.display()
       and if parse(bytes) returns contents {
-        fails io.Error(_)
-          or (succeeds
-            and result.count == contents.readings.size
-            and result.trimmed == contents.torn_end)
+        fails io.Error(_) or (succeeds and result.count == contents.readings.size)
       } else {
         fails Refused(refusal) and parse(bytes) fails refusal
       }
@@ -110,6 +111,12 @@ pub fn open(path: Path) -> Writer {
       or any io.File.read_all(_, _) returned bytes { bytes.is_empty() or bytes == layout.signature }
   }
 
+  claim if succeeds {
+    any io.File.read_all(_, _) returned bytes {
+      parse(bytes) returns contents and has_warned(contents.torn_end)
+    }
+  }
+
   // Whatever state an earlier crash left the disk in, no cut or write makes it any less safe.
   claim before io.Appender.cut_to(log, size) {
     every disk: crash.Disk {
@@ -137,6 +144,9 @@ pub fn open(path: Path) -> Writer {
   contents = parse(bytes)
   if bytes.size != file.size { fail file.file.error(:changed) }  // Something ignored the lock.
 
+  // A record that decayed is trimmed too, so a failure or a kill mustn't leave a cut unreported.
+  if contents.torn_end is some(torn) { warn_of_trim(torn) }
+
   if bytes.size <= layout.signature.size {
     write_signature(edit file)
   } else if contents.torn_end is some(torn) {
@@ -152,7 +162,6 @@ pub fn open(path: Path) -> Writer {
   Writer {
     file,
     count: contents.readings.size,
-    trimmed: contents.torn_end,
     found: proof_only(bytes),
     payloads: proof_only(layout.scan(bytes).payloads()),
   }
@@ -210,13 +219,7 @@ pub fn Writer.append(take self, new: Reading) -> Writer {
   file.add(body)
   file.sync()
 
-  Writer {
-    file,
-    count: @count + 1,
-    trimmed: @trimmed,
-    found: @found,
-    payloads: proof_only(payloads),
-  }
+  Writer { file, count: @count + 1, found: @found, payloads: proof_only(payloads) }
 }
 
 pub spec fn Writer.file_bytes(self) -> [u8] { @file.contents(@found) }
@@ -227,6 +230,15 @@ pub spec fn is_always_at(bytes: [u8], number: Int, new: Reading) -> Bool {
     if later.starts_with(bytes) and parse(later) returns contents {
       contents.readings.get(number - 1) == new
     }
+  }
+}
+
+// Whether it has warned of just this end, or of none if there's none.
+spec fn has_warned(torn_end: TornEnd?) -> Bool {
+  if torn_end is some(torn) {
+    warn_of_trim.calls.size == 1 and warn_of_trim(torn) returned _
+  } else {
+    warn_of_trim never called
   }
 }
 
@@ -246,6 +258,8 @@ spec fn may_be(disk: crash.Disk, log: io.Appender) -> Bool {
   (every io.File.read_all(_, _) returned found { disk.bytes == log.contents(found) })
     and (not is_synced() or disk == crash.synced(disk.bytes))
 }
+
+fn warn_of_trim(torn: TornEnd) { warn("trimming {torn.describe()}") }
 
 // Starts a log that has at most its signature. Even a whole one is written again, since the disk
 // may have failed to save it. It would still read back, but a restart would lose it, and with it

@@ -35,7 +35,9 @@ test "a last record that's cut anywhere is trimmed, and appending goes on" {
     expect read("log") == Contents { readings: [sample(1)], torn_end: torn }
     expect log_bytes() == whole[..size]
 
-    expect open("log").trimmed == torn
+    expect open("log").count == 1
+    expect Log.line.calls.size == size - before.size
+    expect Log.line.calls.last()?.args.s.text() == "tanklog: trimming {torn.describe()}"
     expect log_bytes() == before
     add(sample(3))
     expect read("log") == Contents { readings: [sample(1), sample(3)], torn_end: none }

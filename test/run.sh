@@ -23,7 +23,7 @@ expect_text out 'synced reading 2'
 # A half-written last record is trimmed.
 head -c $((second_at + 30)) log > torn
 expect_exit 0 torn add pond pH=7 --time 2027-01-06T09:00:00Z
-expect_text err "trimmed a half-written end of 30 bytes at byte $second_at"
+expect_text err "trimming a half-written end of 30 bytes at byte $second_at"
 cmp log torn
 expect_exit 0 torn list
 printf '2027-01-06T08:30:00Z\tReef 2\tpH=8.20\n2027-01-06T09:00:00Z\tpond\tpH=7\n' | diff - out
