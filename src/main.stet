@@ -49,6 +49,7 @@ fn add(path: Path, new: Reading) {
     }
   }
 
+  claim before storage.open(opened) { opened == path }
   claim storage.Writer.append.calls.size <= 1
   claim if succeeds { Console.print.calls.size == 1 }
 
@@ -57,6 +58,8 @@ fn add(path: Path, new: Reading) {
 }
 
 fn list(path: Path) {
+  claim never uses files except [storage.read]
+
   // Line N is reading N.
   claim if succeeds {
     any storage.read(from) returned contents { from == path and has_printed(contents.readings) }
@@ -78,6 +81,16 @@ spec fn has_printed(readings: [Reading]) -> Bool {
 }
 
 fn check(path: Path) {
+  claim never uses files except [storage.read]
+
+  // It says nothing until the whole file has been accepted, and then gives the right count.
+  claim before Console.print(_) { storage.read(path) returned _ }
+  claim if succeeds {
+    any storage.read(from) returned contents {
+      from == path and Console.print("ok: {counted(contents.readings.size, "reading")}") called
+    }
+  }
+
   contents = storage.read(path)
   Console.print("ok: {counted(contents.readings.size, "reading")}")
   if contents.torn_end is some(torn) { Console.print("the next add will trim {torn.describe()}") }
@@ -89,6 +102,16 @@ fn report(exit_code: u8, message: Str) -> u8 {
 }
 
 fn main() -> u8 {
+  // Only `add` can change the log.
+  claim before storage.open(_) {
+    any cli.read<Options>(_) returned options { options.command is :add(_, _, _) }
+  }
+
+  // Once the command line is read, the exit code is 0 only if a command did its work.
+  claim if result == 0 {
+    cli.read<Options> failed or add returned _ or list returned _ or check returned _
+  }
+
   options = cli.read<Options>("tanklog") catch e { return cli.report(e) }
   path = options.file.path()
   {

@@ -76,6 +76,10 @@ pub fn open(path: Path) -> Writer {
   ]
   claim io.File.read_all.calls.size <= 1
 
+  // The file that it writes is the one that it reads, and it has that one's lock by then.
+  claim before io.open_appender(opened) { opened == path }
+  claim before io.File.read_all(_, _) { io.open_appender returned _ }
+
   // It refuses just what `parse` does, given this file's bytes, and otherwise counts its readings.
   claim every io.File.read_all(file, _) returned bytes {
     file.name == path.display()
