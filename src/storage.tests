@@ -75,6 +75,37 @@ test "a sound record that isn't a reading is refused, even at the end" {
   expect log_bytes() == bytes
 }
 
+test "a sound record that isn't a reading is refused at its own place" {
+  add(sample(1))
+  start = log_bytes().size
+  var bytes = log_bytes()
+  for payload in [copy "[]".bytes, sample(2).encode()] {
+    bytes += record.header(bytes.size, payload) + record.body(bytes.size, payload)
+  }
+
+  expect parse(bytes) fails Refused { at, .. } and at == start
+}
+
+test "a wrong length in the middle is refused, even under a checksum that matches it" {
+  offsets = add_with_name_sizes([1, 20, 1])
+  whole = log_bytes()
+  for length in 0..whole.size {
+    header = record.header(offsets[1], List.filled(length, u8(0)))
+    damaged = whole[..offsets[1]] + header + whole[offsets[1] + 8..]
+    if damaged != whole {
+      expect parse(damaged) fails Refused { at, .. } and at == offsets[1]
+    }
+  }
+}
+
+test "a read that ends early doesn't pass for an empty log" {
+  add(sample(1))
+  before = log_bytes()
+  Disk.read_at_yielding.answer_next(:ok(0))
+  expect open("log") fails io.Error { reason: :changed, .. }
+  expect Fs.files["log"] == before
+}
+
 test "reading a missing log doesn't create it" {
   expect read("log") fails io.Error { reason: :missing, .. }
   expect not io.exists("log")
@@ -321,6 +352,24 @@ test "a write, a cut or a sync that fails isn't confirmed, and spoils nothing la
   expect is_confirmed == not Fs.failing_changes.is_empty()
   Fs.failing_changes = []
   if each(false, true) { Disk.restart(each(0..8)) }
+  expect_appending_goes_on(expect_kept(before, large(1), is_confirmed))
+}
+
+// This is more than a trim and an append make together, counting opens, looks and reads.
+const max_calls = 80
+
+test "any one call that fails, even a read, loses nothing" {
+  before = start_log()
+  if each(false, true) {
+    io.save("log", log_bytes() + record.header(4093, "torn".bytes) + [1])
+  }
+
+  call = each(0..=max_calls)
+  Fs.failing_calls = [call]
+  is_confirmed = try_add(large(1))
+  if call == max_calls { expect is_confirmed and not Fs.failing_calls.is_empty() }
+  Fs.failing_calls = []
+  if each(false, true) { Disk.restart(0) }
   expect_appending_goes_on(expect_kept(before, large(1), is_confirmed))
 }
 
