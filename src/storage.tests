@@ -162,6 +162,23 @@ test "missing bytes are refused even if the record after them is half-written" {
   }
 }
 
+// These two are limits in README.md. In each, the other cause could leave the very same bytes.
+test "a gap that puts a half-written body just where an earlier one began is trimmed" {
+  offsets = add_with_name_sizes([1, 1])
+  whole = log_bytes()
+  damaged = whole[..16] + whole[offsets[1] + 8..whole.size - 20]
+  expect parse(damaged)
+    == Contents { readings: [], torn_end: TornEnd { at: 8, size: damaged.size - 8 } }
+}
+
+test "a body in which a power cut left an older, shorter reading is refused" {
+  older = record.body(8, sample(1).encode())
+  expect parse(layout.signature + record.header(8, large(2).encode()) + older) fails Refused {
+    at: 8,
+    ..,
+  }
+}
+
 test "bytes that are put in before the last record are refused, at their record" {
   offsets = add_with_name_sizes([1, 120, 1])
   whole = log_bytes()
@@ -396,7 +413,7 @@ test "one power cut after another" (crashes: Crashes, garbles: Bool) {
   expect_appending_goes_on(kept)
 }
 
-// ## A killed writer, and then a disk that fails to save what it wrote
+// ## A disk that fails to save a record, which is then left in the file
 
 // The next add's sync is the one that fails. What it didn't save still reads back, from the cache.
 fn fail_to_save() {
@@ -422,6 +439,21 @@ test "an unsaved record that a later add follows is refused after a restart, and
 
   expect read("log") fails Refused { at: 4093, .. }
   expect add(sample(4)) fails Refused { at: 4093, .. }
+  expect log_bytes() == found
+  expect parse(found[..4093]) == Contents { readings: before, torn_end: none }
+}
+
+// That limit needs no kill. Here the body's sync fails, and so does the cut that would undo it.
+test "a record that can be neither saved nor cut back is refused after a restart too" {
+  before = start_log()
+  Fs.failing_changes = [6, 0]
+  expect add(large(1)) fails io.Error { .. }
+  expect Disk.has_lost_writes()
+  expect open("log").append(sample(2)).count == 3
+
+  Disk.restart(0)
+  found = log_bytes()
+  expect add(sample(3)) fails Refused { at: 4093, .. }
   expect log_bytes() == found
   expect parse(found[..4093]) == Contents { readings: before, torn_end: none }
 }

@@ -28,6 +28,15 @@ cmp log torn
 expect_exit 0 torn list
 printf '2027-01-06T08:30:00Z\tReef 2\tpH=8.20\n2027-01-06T09:00:00Z\tpond\tpH=7\n' | diff - out
 
+# A reading stays in the log even if its confirmation can't be printed.
+if [ -c /dev/full ]; then
+  code=0
+  "$PROGRAM" torn add pond pH=7 > /dev/full 2> err || code=$?
+  [ "$code" = 101 ] || { echo "lost output: exit code $code"; exit 1; }
+  expect_exit 0 torn check
+  expect_text out 'ok: 3 readings'
+fi
+
 # The first record's length is made to reach far past the end of the file.
 printf '\177' | dd of=log bs=1 seek=11 conv=notrunc 2> /dev/null
 cp log damaged
