@@ -107,9 +107,13 @@ fn main() -> u8 {
     any cli.read<Options>(_) returned options { options.command is :add(_, _, _) }
   }
 
-  // Once the command line is read, the exit code is 0 only if a command did its work.
-  claim if result == 0 {
-    cli.read<Options> failed or add returned _ or list returned _ or check returned _
+  // The exit code is 0 only if the command that was asked for did its work.
+  claim after cli.read<Options>(_) returned options {
+    result != 0 or match options.command {
+      :add(_, _, _) => add returned _
+      :list => list returned _
+      :check => check returned _
+    }
   }
 
   options = cli.read<Options>("tanklog") catch e { return cli.report(e) }
