@@ -12,12 +12,12 @@ Build it with `stet release -o out/tanklog`, and then:
     $ out/tanklog tanks.log check
     ok: 1 reading
 
-- `add` creates the log if it's missing, trims a half-written end, and prints `synced` once the
-  reading is on the disk. Without `--time`, the time is now. If it ends without printing `synced`,
-  the reading may or may not be there, so look before you add it again.
+- `add` creates the log if it's missing, warns of a half-written end and then trims it, and prints
+  `synced` once the reading is on the disk. Without `--time`, the time is now. If it ends without
+  printing `synced`, the reading may or may not be there, so look before you add it again.
 - `list` and `check` never change the file. They report a half-written end, and still succeed.
 - The exit code is 1 for a damaged file, 2 for a bad command line, and 3 if the file can't be read
-  or written.
+  or written. If the output can't be written it's 101, or 141 for a closed pipe.
 
 If a log is damaged at byte N, `head -c N tanks.log > rescued.log` makes a log of the readings before
 the damage. The later ones are still in the old file, as JSON that you can read.
@@ -59,15 +59,18 @@ About opening any file, by any command:
 - The readings are just those that its whole records hold, in order. None is made up or repeated, and
   a reading decodes to what was encoded.
 - Readings that are followed by nothing, or by a half-written record, are accepted, and the
-  half-written end is just the rest. If a damaged record follows them, the file is refused at that
-  record's first byte. A file without the signature is refused at byte 0, unless it's a torn one.
+  half-written end is just the rest. If a record with a bad checksum follows them, and isn't
+  half-written, the file is refused at that record's first byte. A file without the signature is
+  refused at byte 0, unless it's a torn one.
 - A length that's changed to any other value, under its old checksum, is damage, provided that a byte
   follows the header. So is any one changed byte in a record before the last.
 - A record with an intact header and more bytes than its length is never taken for an unfinished one.
-  Nor is one with bytes missing, if a later reading's start, or a reading's end, has moved up into
-  its body. That's refused at the record, unless its checksum still matches.
-- A file that's refused is never cut or written, a trim never reaches into a whole record, and `list`
-  and `check` read through a function that can't write.
+  Nor is one with bytes missing, if its body has a reading's start or end anywhere but where its own
+  belongs. That's refused at the record, unless its checksum still matches.
+- A file that's refused is never cut or written. A trim never reaches into a whole record, and never
+  begins before a warning is given.
+- `list` and `check` can't write, and succeed only if the file was accepted. Once its command line is
+  accepted, a command exits with 0 only if it did its work.
 
 The proofs stop at the calls of `io.Appender`, which are trusted to do as the model says. They don't
 cover a write or a sync that fails, the file's name in its folder, or another program that writes the
@@ -83,22 +86,27 @@ any of that record.
 
 - Whole runs of crashes, and that adding goes on after them. The tests cut the power at each step on
   a simulated disk, which tears, zeroes and garbles sectors, and kill the real program.
-- Writes, cuts and syncs that fail, a full disk, and that a new log's name survives a power cut.
+- Reads, writes, cuts and syncs that fail, a full disk, and that a new log's name survives a power cut.
 - That a reading's JSON has that start and that end, and so that a gap shows. The tests take every run
   of bytes out of small logs, if it starts in a record before the last and spares the last 9 bytes.
 - Commands that run at once, extra bytes, and other damage to several bytes.
-- The command line, the exit codes, the text of a listed reading, and all other messages.
+- The place that's reported for a record whose checksums are right but that holds no reading.
+- The command line, the other exit codes, the text of a listed reading, and all other messages.
 
 ## What it can't tell
 
 - Damage to several bytes has about one chance in four billion of matching a checksum.
 - Garbage from a power cut could spell a reading's start or end, or land on a new log's signature. The
-  file is then refused, and not trimmed. The earlier readings can be rescued as above.
+  file is then refused, and not trimmed. The earlier readings can be rescued as above. That's no rare
+  chance on a disk that leaves older bytes in place of lost ones, if those came from a log.
 - A log that another program cut short looks like one that was never longer. A gap that leaves less
   than the file's last 9 bytes can look the same, and so can one that takes a record's end,
-  if all that follows is a half-written record without the start of its JSON.
+  if all that follows is a half-written record whose JSON has lost its start, or now starts just where
+  the earlier one's did.
 - If a gap runs from one record's body into the last one's, and what's left is exactly as long as the
-  first of them was, it looks like a last record that decayed, and is trimmed.
-- If a writer is killed before its last sync, the disk then fails to save that record, and a later
-  `add` succeeds, the loss only shows after a restart. The log is then refused as damaged there, and
-  the later reading may be lost too. A test shows that it's refused, and that nothing is cut.
+  first of them was, it looks like a last record that decayed, and is trimmed. If the readings are all
+  of one size, that's any such gap of a whole number of records.
+- If the disk fails to save a record, and its writer is killed or fails to cut it back, the record
+  still reads back until a restart. A later `add` then succeeds, and after the restart the log is
+  refused as damaged there. That later, confirmed reading may be lost too. Tests show that the log is
+  refused, and that nothing is cut. So once the disk has failed, restart before you add again.
