@@ -1,28 +1,10 @@
 # Notes
 
 ## Open questions about the spec
-- **Does rule 1 have to outlast a disk that fails to save?** Today it doesn't, and the spec only
-  speaks of crashes. If the disk fails to save a record, and its writer is killed or can't cut it
-  back, a later `add` can be confirmed and yet be lost at the next restart. The file is refused and
-  left alone. To rule that out, `add` could replace the log with a fresh copy, either each time, or
-  whenever a new mark doesn't say that the last add finished. A copy needs room for two logs and the
-  right to write the folder, and breaks hard links. Copying only after a failed sync isn't enough,
-  since the killed writer may be the only one that saw the failure.
-- **Do `list` and `check` trim?** The spec trims "on reopening … so that appending can continue".
-  Here only opening to append does. The other two report the half-written record and change
-  nothing, so they're safe on a backup or a read-only copy.
-- **What if the last record decays after it was confirmed?** The spec only speaks of damage earlier
-  in the file. A last record with a sound header and a bad body is just what a power cut can leave,
-  so it's trimmed, with a warning. A bad header with a body after it is refused, even at the end.
-  So is a body with bytes missing from inside it, since the gap may have swallowed other records.
-- **How far does rule 3 go when bytes are missing?** A few gaps that reach into the last record leave
-  just what a crash could, and README.md lists them. Those are trimmed, with a warning. Telling them
-  apart would take a new format. Or a last record of full size with a bad checksum could be refused,
-  unless it has a run of zeros. That would catch a splice, and most decay too, but a power cut that
-  leaves garbage would then need a rescue by hand.
-- **Which comes first when a power cut leaves older bytes, rule 2 or rule 3?** An older reading in a
-  half-written body looks just like bytes missing from a record. Here it's refused, which loses
-  nothing but needs a rescue by hand. Trimming it would also trim the readings behind a real gap.
+- **Does a killed salvage's own leftover count as an existing file, under rule 8?** NEW is written to
+  a hidden file beside it, which a kill or a power cut can leave behind. Here the next salvage to the
+  same NEW removes that file. Leaving it for good would take the right to write any name in any folder,
+  where today the program may only write the files that its command line names.
 
 ## Rules that must always hold
 1. A reading that I was told is synced comes back intact and in order, whenever the crash came.
@@ -31,6 +13,14 @@
 4. A file that's refused keeps every byte.
 5. A corrupted length never makes a record in the middle pass for an unfinished last one.
 6. Two commands that run at once never lose or mix up each other's readings.
+7. Salvage gives back every intact reading, and never one that FILE doesn't hold intact. If `check`
+   refuses FILE, salvage never succeeds without reporting a place.
+8. Salvage never changes FILE, or any other existing file.
+9. Whenever salvage is killed, the power is cut or the disk fills, NEW is either absent or complete.
+   Once I'm told "salvaged", it survives a crash.
+
+The owner has settled that rules 1 to 3 stop at the limits in README.md, such as a disk that fails to
+save.
 
 ## Other rules
 - A reading has one or more values, each with a different name. Any name will do, if it has no space,
@@ -47,3 +37,11 @@
 - A record whose checksums are right but that holds no reading is refused, even if it's the last.
 - `list` and `check` fail on a missing file.
 - A command waits, with no time limit, while another is adding to the same log.
+- A last record with a sound header and a bad body is trimmed, with a warning, even if it was confirmed
+  and then decayed. A bad header with a body after it is refused, even at the end.
+- Salvage copies a record's JSON byte for byte, even if it isn't spelled as `add` would spell it.
+- Two records that share bytes are both intact, as when a lost byte happens to equal its neighbor.
+  Salvage copies both, and reports bytes missing at the second. A record and the signature can too.
+- If FILE starts with a record, and not the signature, salvage reports bytes missing at byte 0.
+- Salvage refuses a FILE that's named like the leftover of a killed salvage, with exit code 3, since
+  writing NEW could remove it. Rename it first.
