@@ -54,6 +54,23 @@ pub fn payload_size(header: [u8]) -> Size {
   Size(header.load_le32(0))
 }
 
+// Returns the offset, modulo 2^32, that a header's checksum started from. That's where its record
+// was written, wherever it lies now. Any 8 bytes give some offset, so only the body can confirm it.
+pub fn origin(header: [u8]) -> u32 {
+  require header.size == header_size
+
+  // The CRC of four bytes xors them into its register and shifts that 32 times. This undoes it.
+  var register = ~header.load_le32(4)
+  for _ in 0..32 { register = unshift(register) }
+  ~(register ^ header.load_le32(0))
+}
+
+// Undoes one shift of a CRC-32's register. The top bit shows whether the polynomial was xored in.
+fn unshift(register: u32) -> u32 {
+  low_bit = register >> 31
+  ((register ^ (0xedb8_8320 *% low_bit)) <<% 1) | low_bit
+}
+
 // Reads the record at offset `at`. `rest` is all of the file from there to its end.
 pub fn read(at: Size, rest: [u8]) -> Found {
   // Nothing is accepted but the very bytes that a writer would have put here.

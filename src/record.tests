@@ -42,3 +42,7 @@ test "any flipped bit is damage, if even one byte follows the record" {
 test "a record in the wrong place is damage" {
   expect read(23, whole_record(8, "one".bytes)) == :damaged(:bad_length)
 }
+
+test "a header tells where its record was written" (at: Size, payload: Payload) {
+  expect origin(header(at, payload)) == u32.wrap(at)
+}
