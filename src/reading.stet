@@ -31,6 +31,15 @@ pub fn decode(payload: [u8]) -> Reading? {
 
 pub proof fn reads_back(reading: Reading) { claim decode(reading.encode()) == reading }
 
+// No payload that `decode` accepts has one of these bytes, since JSON has to escape them.
+pub const stray_bytes = ascii_set_where(c => c < '\t')
+
+// A quick test that every payload passes if `decode` accepts it, however its JSON is spelled.
+pub fn has_braces(payload: [u8]) -> Bool {
+  text = (payload.strip_prefix("\u{feff}") else payload).trim()
+  text.starts_with("\{") and text.ends_with("}")
+}
+
 // A payload starts with `opening`, and ends with a digit and `closing`. These are its edges. JSON
 // escapes the quotes in a name, so neither can appear anywhere else in it.
 const opening: [u8] = `{"tank":"`.bytes

@@ -43,6 +43,19 @@ test "a payload has an edge at each end, and nowhere else" (pieces: List<Piece>,
   expect has_misplaced_edge(payload[payload.size - 5..], payload.size)
 }
 
+test "whatever decodes has braces, and no stray byte" {
+  for position in 0..=stored.size {
+    for extra in List.filled_by(256, byte => concat([[u8(byte)]])) + [copy "\u{feff}".bytes] {
+      for rest in [position, min(position + 1, stored.size)] {
+        payload = stored.bytes[..position] + extra + stored.bytes[rest..]
+        if decode(payload) is not none {
+          expect has_braces(payload) and payload.find_in(stray_bytes) is none
+        }
+      }
+    }
+  }
+}
+
 test "a payload that breaks a rule isn't a reading" {
   expect decode("") is none
   expect decode(stored.replace("8.20", "high")) is none
