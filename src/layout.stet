@@ -112,6 +112,19 @@ pub fn scan(file: [u8]) -> Scan fails Damage {
   }
 }
 
+// Returns the log that holds just these payloads.
+pub fn build(payloads: [[u8]]) -> List<u8> {
+  require every payload in payloads { payload.size <= 0xffff_ffff }
+
+  var file = copy signature
+  for payload in payloads {
+    next: record.Payload = copy payload
+    file += record.header(file.size, next) + record.body(file.size, next)
+  }
+
+  file
+}
+
 // A crash while a log is created can leave part of the signature, with zeros for what was lost.
 // Any other small file is someone else's, and mustn't be trimmed.
 fn is_unfinished_signature(file: [u8]) -> Bool {

@@ -23,6 +23,12 @@ test "records come back in order, with their offsets" (payloads: List<record.Pay
   expect found.entries.map(entry => entry.at) + [found.end] == log.offsets
 }
 
+test "a log that's built at once is the same as one that's appended to" (
+  payloads: List<record.Payload>,
+) {
+  expect build(payloads.map(payload => payload[..])) == sample(payloads).file
+}
+
 test "a file that's cut anywhere keeps the records before the cut" {
   log = three_records()
   for size in signature.size..=log.file.size {

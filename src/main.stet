@@ -7,7 +7,7 @@ import ./reading { Reading }
 import ./storage
 
 // Only the engine touches the log, so its claims cover every command.
-claim never uses files except [storage.read, storage.open, storage.Writer.append]
+claim never uses files except [storage.read, storage.open, storage.Writer.append, storage.salvage]
 
 // Keeps water chemistry readings in a log that survives crashes.
 data Options { file: cli.File, command: Command }
@@ -16,6 +16,7 @@ type Command =
   | add(tank: reading.Tank, values: ValueWords, Add)  // append a reading, such as: reef pH=8.2 KH=9
   | list                                              // print every reading, in the order added
   | check                                             // verify every record, and change nothing
+  | salvage(new: cli.File)                            // copy the intact readings to a new log
 
 type ValueWords = List<Text> where it.size > 0
 
@@ -96,6 +97,12 @@ fn check(path: Path) {
   if contents.torn_end is some(torn) { Console.print("the next add will trim {torn.describe()}") }
 }
 
+fn salvage(path: Path, new_path: Path) {
+  salvaged = storage.salvage(path, new_path)
+  for fault in salvaged.faults { Console.print(fault.line()) }
+  Console.print("salvaged {counted(salvaged.count, "reading")}")
+}
+
 fn report(exit_code: u8, message: Str) -> u8 {
   warn(message)
   exit_code
@@ -113,6 +120,7 @@ fn main() -> u8 {
       :add(_, _, _) => add returned _
       :list => list returned _
       :check => check returned _
+      :salvage(_) => salvage returned _
     }
   }
 
@@ -123,6 +131,7 @@ fn main() -> u8 {
       :add(tank, words, add_options) => add(path, new_reading(tank, words, add_options))
       :list => list(path)
       :check => check(path)
+      :salvage(new) => salvage(path, new.path())
     }
   } catch e {
     return match e {
@@ -130,6 +139,8 @@ fn main() -> u8 {
         1,
         "{options.file.text()} is damaged at byte {damage.at}: {damage.reason}. Nothing was changed.",
       )
+      storage.NothingToSalvage(_) =>
+        report(1, "nothing to salvage: {options.file.text()} has no intact reading")
       BadReading(bad) => report(2, bad.message)
       storage.TooLarge(_) => report(2, "a reading has to take less than 4 GiB")
       io.Error(failure) => report(3, "{failure}")

@@ -4,6 +4,8 @@ part storage_proofs
 import file_details
 import io
 import ./crash
+import ./faults { Fault }
+import ./intact
 import ./layout
 import ./messages { counted, warn }
 import ./reading { Reading }
@@ -15,6 +17,9 @@ pub data Refused { at: Size, reason: Text }
 // The reading takes more bytes than a record's length can count.
 pub data TooLarge {}
 
+// The file has no intact record.
+pub data NothingToSalvage {}
+
 // The bytes at the end of a file that a crash left half-written.
 pub data TornEnd { at: Size, size: Size }
 
@@ -23,6 +28,9 @@ pub fn TornEnd.describe(self) -> Text {
 }
 
 pub data Contents { readings: List<Reading>, torn_end: TornEnd? }
+
+// How many readings a salvage copied, and where it couldn't.
+pub data Salvaged { count: Size, faults: List<Fault> }
 
 // A log that's open for appending. Every other reader and writer waits until it's dropped.
 pub unique type Writer {
@@ -58,9 +66,24 @@ pub fn read(path: Path) -> Contents {
 
   claim if fails io.Error(_) { io.File.read_all never returned _ }
 
+  parse(read_between_appends(path))
+}
+
+// Copies a file's intact readings into a new log, and returns once that's synced. The new log only
+// gets its name when it's complete, and only if nothing has that name.
+pub fn salvage(path: Path, new_path: Path) -> Salvaged {
+  bytes = read_between_appends(path)
+  copied = intact.without_duplicates(intact.find(bytes))
+  if copied.is_empty() { fail NothingToSalvage {} }
+
+  io.save_new(new_path, layout.build(copied.map(found => found.payload)))
+  Salvaged { count: copied.size, faults: faults.locate(bytes, copied) }
+}
+
+fn read_between_appends(path: Path) -> List<u8> {
   file = io.open(path)
   file.lock(shared: true)  // Without this, an append in progress would look like a crash.
-  parse(file.read_all())
+  file.read_all()
 }
 
 // Opens a log for appending, and creates it if it's missing. Nothing is written until the whole
