@@ -16,14 +16,38 @@ Build it with `stet release -o out/tanklog`, and then:
   `synced` once the reading is on the disk. Without `--time`, the time is now. If it ends without
   printing `synced`, the reading may or may not be there, so look before you add it again.
 - `list` and `check` never change the file. They report a half-written end, and still succeed.
-- The exit code is 1 for a damaged file, 2 for a bad command line, and 3 if the file can't be read
-  or written. If the output can't be written it's 101, or 141 for a closed pipe.
-
-If a log is damaged at byte N, `head -c N tanks.log > rescued.log` makes a log of the readings before
-the damage. The later ones are still in the old file, as JSON that you can read.
+- `salvage NEW` copies the intact readings of a damaged log to a new one, as below.
+- The exit code is 1 for a damaged file or nothing to salvage, 2 for a bad command line, and 3 if a
+  file can't be read or written, or NEW exists. If the output can't be written it's 101, or 141 for a
+  closed pipe.
 
 Every command checks the whole file, in memory. A million readings take 100 MB on disk, and a command
 then takes under a second and 300 MB.
+
+## Rescuing a damaged log
+
+    $ out/tanklog tanks.log salvage new.log
+    skipped 342 bytes at byte 110, after 1 reading
+    bytes missing at byte 545, after 2 readings
+    salvaged 3 readings
+
+To carry on under the old name, and keep the damaged file as damaged.log, add nothing until you've run:
+
+    $ ln tanks.log damaged.log && mv new.log tanks.log
+
+That stops if there's already a damaged.log. On a disk without hard links, use `mv -i` in place of `ln`.
+
+- A record is copied if it holds a reading and all its bytes are together, just as they were written,
+  even if they have moved. Nothing is repaired or guessed. A sound log is copied exactly.
+- Readings stay in the order in which they lie in the file, so misplaced records aren't reordered.
+  Another log's records are copied too, if they've ended up in this file.
+- A record that damage has duplicated is copied once. A reading that you added twice stays twice.
+- `skipped` is a stretch that wasn't copied, such as a damaged record, a duplicate or a half-written
+  end. Look there in the old file for JSON that you can still read, and add those readings again.
+- `bytes missing` is a record that wasn't written straight after what now precedes it, as when whole
+  records were cut out.
+- Positions are the old file's, from 0. "After 2 readings" is after line 2 of the new log's `list`.
+- The old file is only read. The new log appears complete or not at all, and never replaces anything.
 
 ## How a crash is told from damage
 
@@ -97,7 +121,7 @@ any of that record.
 
 - Damage to several bytes has about one chance in four billion of matching a checksum.
 - Garbage from a power cut could spell a reading's start or end, or land on a new log's signature. The
-  file is then refused, and not trimmed. The earlier readings can be rescued as above. That's no rare
+  file is then refused, and not trimmed. The earlier readings can be salvaged as above. That's no rare
   chance on a disk that leaves older bytes in place of lost ones, if those came from a log.
 - A log that another program cut short looks like one that was never longer. A gap that leaves less
   than the file's last 9 bytes can look the same, and so can one that takes a record's end,

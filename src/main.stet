@@ -108,6 +108,11 @@ fn report(exit_code: u8, message: Str) -> u8 {
   exit_code
 }
 
+fn report_damage(name: Str, damage: storage.Refused) -> u8 {
+  warn("{name} is damaged at byte {damage.at}: {damage.reason}. Nothing was changed.")
+  report(1, "to copy its intact readings to a new log, run: tanklog {name} salvage NEW")
+}
+
 fn main() -> u8 {
   // Only `add` can change the log.
   claim before storage.open(_) {
@@ -135,10 +140,7 @@ fn main() -> u8 {
     }
   } catch e {
     return match e {
-      storage.Refused(damage) => report(
-        1,
-        "{options.file.text()} is damaged at byte {damage.at}: {damage.reason}. Nothing was changed.",
-      )
+      storage.Refused(damage) => report_damage(options.file.text(), damage)
       storage.NothingToSalvage(_) =>
         report(1, "nothing to salvage: {options.file.text()} has no intact reading")
       BadReading(bad) => report(2, bad.message)

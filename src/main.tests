@@ -11,6 +11,9 @@ const reef_line = "2027-01-06T08:30:00Z\treef\tpH=8.20 KH=9\n"
 const add_pond = "log add pond temp=-0.5 --time 2027-01-05T09:00:00+01:00"
 const pond_line = "2027-01-05T08:00:00Z\tpond\ttemp=-0.5\n"
 
+const salvage_hint =
+  "tanklog: to copy its intact readings to a new log, run: tanklog log salvage NEW\n"
+
 // Where the second record starts: after the signature, a header, 113 bytes of JSON and a checksum.
 const second_at = 133
 
@@ -82,6 +85,7 @@ test "every command refuses a corrupted length, and leaves the file alone" with 
     write_file("log", damaged)
     stderr = "tanklog: log is damaged at byte {second_at}: "
       + "a record's length doesn't match its checksum. Nothing was changed.\n"
+      + salvage_hint
     for command in [add_reef, "log list", "log check"] {
       expect run_command(command) == CommandResult { exit_code: 1, stderr }
       expect log_bytes() == damaged
@@ -105,6 +109,7 @@ test "every command refuses a record with bytes missing, and keeps the one after
     write_file("log", damaged)
     stderr = "tanklog: log is damaged at byte 105: "
       + "bytes are missing from a record. Nothing was changed.\n"
+      + salvage_hint
     for command in ["log check", "log list", add_reef] {
       expect run_command(command) == CommandResult { exit_code: 1, stderr }
       expect log_bytes() == damaged
@@ -238,6 +243,8 @@ test "salvage goes on past a changed digit, and makes an ordinary log" with scen
       hex("051f172a"),
     ])
     write_file("log", damaged)
+    expect run_command("log list") is CommandResult { exit_code: 1, stdout: "", stderr, .. }
+      and stderr.ends_with(salvage_hint)
     expect run_command("log salvage new") == CommandResult {
       stdout: "skipped 347 bytes at byte 110, after 1 reading\nsalvaged 3 readings\n",
     }

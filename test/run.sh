@@ -44,6 +44,14 @@ expect_exit 1 log add pond pH=7
 expect_text err 'log is damaged at byte 8'
 cmp log damaged
 
+# README.md's rescue.
+expect_exit 0 log salvage new.log
+printf 'skipped %s bytes at byte 8, after 0 readings\nsalvaged 1 reading\n' $((second_at - 8)) | diff - out
+ln log damaged.log && mv new.log log
+expect_exit 0 log add pond pH=7
+expect_text out 'synced reading 2'
+cmp damaged.log damaged
+
 expect_exit 3 missing check
 expect_exit 0 --help
 expect_text out usage
