@@ -393,3 +393,54 @@ test "salvage leaves anything that's at NEW alone, and says so even on a full di
     expect read_file_bytes("empty") == [] and read_file_bytes("nowhere") is none
   })
 }
+
+// Leaves a log whose first reading is damaged, and returns its bytes.
+fn damage_log() -> List<u8> {
+  add_both()
+  write_file("log", log_bytes().replace("8.20", "8.30"))
+  log_bytes()
+}
+
+test "whatever fails, a salvage is all or nothing, and lasts once it's confirmed" with scenarios {
+  set_time_limit(120s)
+  with_tool(() => {
+    _ = damage_log()
+    check_all_or_nothing("log salvage new", reads: ["new list"])
+  })
+}
+
+test "whatever fails, a salvage leaves FILE alone, and only reports a complete log" with scenarios {
+  with_tool(() => {
+    damaged = damage_log()
+    result = simulate(() => run_command("log salvage new"))
+    power_loss()
+    expect log_bytes() == damaged
+    if result.stdout != "" or result.exit_code == 0 or read_file_bytes("new") is not none {
+      expect run_command("new list") == CommandResult { stdout: pond_line }
+    }
+  })
+}
+
+test "a salvage that fills the disk leaves nothing, and works once there's room" with scenarios {
+  with_tool(() => {
+    _ = damage_log()
+    main_host().edit_disk(disk => { disk.free_bytes = each(0, 8, 100) })
+    expect run_command("log salvage new") is CommandResult { exit_code: 3, stdout: "", .. }
+    main_host().edit_disk(disk => {
+      expect disk.files.keys() == ["log"]
+      disk.free_bytes = 1_000_000
+    })
+
+    expect run_command("log salvage new").exit_code == 0
+  })
+}
+
+test "a salvage and another command at once act as if one ran after the other" with scenarios {
+  set_time_limit(120s)
+  with_tool(() => {
+    add_both()
+    other = each(add_reef, "new add cichlids pH=8 --time 2027-01-06T08:30:00Z", "log salvage new")
+    (first, second) = each(("log salvage new", other), (other, "log salvage new"))
+    check_concurrent(first, second, reads: ["log list", "new list"])
+  })
+}

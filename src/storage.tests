@@ -490,3 +490,19 @@ test "an unsaved signature is written again" {
 
   expect_appending_goes_on([])
 }
+
+// ## Salvage
+
+test "a power cut at any step of a salvage leaves the new log absent or complete" {
+  _ = add_with_name_sizes([5000, 1, 5000])
+  before = log_bytes()
+  Disk.garbles_torn_writes = each(false, true)
+  changes = each(0..=max_changes)
+  Disk.power_loss_after = changes
+  is_confirmed = { salvage("log", "new").count == 3 } catch io.Error(_) { false }
+  if changes == max_changes { expect is_confirmed }
+
+  Disk.restart(each(0..8))
+  if is_confirmed or io.exists("new") { expect io.read("new") == before }
+  expect log_bytes() == before
+}
