@@ -48,6 +48,8 @@ That stops if there's already a damaged.log. On a disk without hard links, use `
   records were cut out.
 - Positions are the old file's, from 0. "After 2 readings" is after line 2 of the new log's `list`.
 - The old file is only read. The new log appears complete or not at all, and never replaces anything.
+- A salvage that's killed can leave a hidden file beside NEW, such as `.new.log.….saving~`. The next
+  one to that NEW removes it. So if you want to salvage such a file, you have to rename it first.
 
 ## How a crash is told from damage
 

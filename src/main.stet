@@ -143,6 +143,8 @@ fn main() -> u8 {
       storage.Refused(damage) => report_damage(options.file.text(), damage)
       storage.NothingToSalvage(_) =>
         report(1, "nothing to salvage: {options.file.text()} has no intact reading")
+      storage.Leftover(_) =>
+        report(3, "{options.file.text()} was left by a save that didn't finish. Rename it first.")
       BadReading(bad) => report(2, bad.message)
       storage.TooLarge(_) => report(2, "a reading has to take less than 4 GiB")
       io.Error(failure) => report(3, "{failure}")

@@ -2,6 +2,7 @@
 part storage_proofs
 
 import file_details
+import file_trees
 import io
 import ./crash
 import ./faults { Fault }
@@ -19,6 +20,9 @@ pub data TooLarge {}
 
 // The file has no intact record.
 pub data NothingToSalvage {}
+
+// The file to salvage is named like the hidden one that a killed salvage leaves.
+pub data Leftover {}
 
 // The bytes at the end of a file that a crash left half-written.
 pub data TornEnd { at: Size, size: Size }
@@ -76,8 +80,20 @@ pub fn salvage(path: Path, new_path: Path) -> Salvaged {
   copied = intact.without_duplicates(intact.find(bytes))
   if copied.is_empty() { fail NothingToSalvage {} }
 
+  // A save removes what a killed one left, and that mustn't be the file that's being salvaged.
+  if is_leftover(path) and not io.exists(new_path) { fail Leftover {} }
+
   io.save_new(new_path, layout.build(copied.map(found => found.payload)))
   Salvaged { count: copied.size, faults: faults.locate(bytes, copied) }
+}
+
+fn is_leftover(path: Path) -> Bool {
+  // Some links can be read through but not resolved, such as one to a pipe in /proc.
+  target = file_details.resolve_link(path).display() catch io.Error { reason: :denied, .. } {
+    path.display()
+  }
+
+  file_trees.is_unfinished(target.cut_last('/').1 else target)
 }
 
 fn read_between_appends(path: Path) -> List<u8> {

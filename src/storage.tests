@@ -506,3 +506,34 @@ test "a power cut at any step of a salvage leaves the new log absent or complete
   if is_confirmed or io.exists("new") { expect io.read("new") == before }
   expect log_bytes() == before
 }
+
+// Cuts the power during salvages to "new", until one leaves its hidden file. Returns that one's
+// name.
+fn leave_hidden_file() -> Text {
+  for changes in 0..max_changes {
+    for seed in 0..8 {
+      io.remove("new")
+      Disk.power_loss_after = changes
+      _ = salvage("log", "new") catch io.Error(_) {}
+      Disk.restart(seed)
+      if io.list_names(".").first_where(name => name.starts_with(".")) is some(name) { return name }
+    }
+  }
+
+  panic("no power cut left a hidden file")
+}
+
+test "what a killed salvage left isn't removed by salvaging it" {
+  add(sample(1))
+  name = leave_hidden_file()
+  io.save("./{name}", log_bytes())
+  file_details.make_symlink(system.any_path(name), "link")
+  path: Path = if each(false, true) { "link" } else { system.any_path(name) }
+  expect salvage(path, "new") fails Leftover {}
+  expect salvage(path, "log") fails io.Error { reason: :exists, .. }
+  expect io.read(path) == log_bytes()
+
+  // Any other salvage to that name clears it away.
+  expect salvage("log", "new").count == 1
+  expect io.list_names(".") == ["link", "log", "new"]
+}

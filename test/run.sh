@@ -44,6 +44,12 @@ expect_exit 1 log add pond pH=7
 expect_text err 'log is damaged at byte 8'
 cmp log damaged
 
+# Like `list`, salvage can read a pipe.
+if [ -d /proc/self/fd ]; then
+  cat torn | expect_exit 0 /proc/self/fd/0 salvage piped
+  cmp torn piped
+fi
+
 # README.md's rescue.
 expect_exit 0 log salvage new.log
 printf 'skipped %s bytes at byte 8, after 0 readings\nsalvaged 1 reading\n' $((second_at - 8)) | diff - out
