@@ -58,6 +58,11 @@ expect_exit 0 log add pond pH=7
 expect_text out 'synced reading 2'
 cmp damaged.log damaged
 
+# A tank's name isn't a place in package.stet's limits, which would keep links from leaving it.
+mkdir pond
+ln -s ../log pond/log
+expect_exit 0 pond/log add pond pH=7
+
 expect_exit 3 missing check
 expect_exit 0 --help
 expect_text out usage
