@@ -537,3 +537,125 @@ test "what a killed salvage left isn't removed by salvaging it" {
   expect salvage("log", "new").count == 1
   expect io.list_names(".") == ["link", "log", "new"]
 }
+
+// A record as it was written, at offset `at` of its log.
+data Written { at: Size, bytes: List<u8>, stored: Reading }
+
+// Returns a sound log of these readings, and adds its records to `written`.
+fn write_log(readings: [Reading], edit written: List<Written>) -> List<u8> {
+  var file = copy layout.signature
+  for stored in readings {
+    bytes = record.header(file.size, stored.encode()) + record.body(file.size, stored.encode())
+    written.push(Written { at: file.size, bytes, stored })
+    file += bytes
+  }
+
+  file
+}
+
+// The ticket's rules, a byte at a time. It knows what was written, so it needs no checksums.
+fn salvage_model(file: [u8], written: [Written]) -> (List<Reading>, List<Fault>) {
+  has_signature = file.starts_with("TANKLOG1")
+  var copied = List<(Size, Written)>(), found = List<Fault>()
+  for at in 0..file.size {
+    after = copied.size
+    is_skipped_before =
+      found.last() is some(Fault { kind: :skipped(size), at: from, .. }) and from + size == at
+    if written.first_where(w => file[at..].starts_with(w.bytes)) is some(next)
+        and not copied.any(c => c.1.bytes == next.bytes) {
+      follows = (has_signature and at == 8 and next.at == 8)
+        or copied.any(((start, w)) => start + w.bytes.size == at and w.at + w.bytes.size == next.at)
+      if not is_skipped_before and not follows { found.push(Fault { kind: :missing, at, after }) }
+      copied.push((at, next))
+    } else if not (has_signature and at < 8)
+        and not copied.any(((start, w)) => at < start + w.bytes.size) {
+      from = if is_skipped_before and found.pop() is some(stretch) { stretch.at } else { at }
+      found.push(Fault { kind: :skipped(at + 1 - from), at: from, after })
+    }
+  }
+
+  (copied.map(c => c.1.stored), found)
+}
+
+type Nudge = Int where -2 <= it <= 2
+type Bit = u8 where it < 8
+
+// Often at the edge of a record, or next to one.
+type Spot = anywhere(u16) | near_record(index: u8, offset: Nudge) | at_record(u8)
+
+type Harm =
+  | flip(Spot, Bit)
+  | cut(Spot, Spot)
+  | zero(Spot, Spot)
+  | insert(Spot, List<u8>)
+  | repeat(Spot, Spot, to: Spot)
+  | mix_in_other_log(Spot, Spot, to: Spot)
+
+type Harms = List<Harm> where it.size <= 5
+
+fn Spot.within(self, file: [u8], written: [Written]) -> Size {
+  at = match self {
+    :anywhere(at) => Int(at)
+    :near_record(index, offset) => written[index % written.size].at + offset
+    :at_record(index) => written[index % written.size].at
+  }
+
+  at % (file.size + 1)
+}
+
+fn span(a: Spot, b: Spot, file: [u8], written: [Written]) -> (Size, Size) {
+  (first, second) = (a.within(file, written), b.within(file, written))
+  (min(first, second), max(first, second))
+}
+
+fn Harm.done_to(self, file: [u8], other: [u8], written: [Written]) -> List<u8> {
+  match self {
+    :flip(spot, bit) => {
+      var flipped = copy file
+      at = spot.within(file, written)
+      if at < file.size { flipped[at] ^= u8(1) << bit }
+      flipped
+    }
+    :cut(a, b) => {
+      (from, to) = span(a, b, file, written)
+      file[..from] + file[to..]
+    }
+    :zero(a, b) => {
+      (from, to) = span(a, b, file, written)
+      file[..from] + List.filled(to - from, u8(0)) + file[to..]
+    }
+    :insert(spot, extra) => {
+      at = spot.within(file, written)
+      file[..at] + extra + file[at..]
+    }
+    :repeat(a, b, spot) => {
+      (from, to) = span(a, b, file, written)
+      Harm.insert(spot, file[from..to]).done_to(file, other, written)
+    }
+    :mix_in_other_log(a, b, spot) => {
+      (from, to) = span(a, b, other, written)
+      Harm.insert(spot, other[from..to]).done_to(file, other, written)
+    }
+  }
+}
+
+test "after any damage, salvage agrees with a plain model" (harms: Harms) {
+  var written = List<Written>()
+  sound = write_log([sample(1), sample(2, 200), sample(3), sample(3), sample(4)], edit written)
+  other = write_log([sample(1), sample(5), sample(3)], edit written)
+  var file = copy sound
+  for harm in harms { file = harm.done_to(file, other, written) }
+  io.save("log", file)
+
+  (readings, expected_faults) = salvage_model(file, written)
+  if readings.is_empty() {
+    expect salvage("log", "new") fails NothingToSalvage {}
+    expect not io.exists("new")
+  } else {
+    expect salvage("log", "new") == Salvaged { count: readings.size, faults: expected_faults }
+    expect read("new") == Contents { readings, torn_end: none }
+    if expected_faults.is_empty() { expect read("log") == read("new") and io.read("new") == file }
+  }
+
+  expect log_bytes() == file
+}
