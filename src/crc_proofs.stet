@@ -2,7 +2,7 @@
 // proves that it catches any change to those.
 import crc { Crc }
 
-const polynomial: u32 = 0xedb8_8320
+pub const polynomial: u32 = 0xedb8_8320
 
 pub proof fn four_bytes_never_collide(seed: u32, a: [u8], b: [u8]) {
   require a.size == 4, b.size == 4
@@ -36,7 +36,7 @@ proof fn shifts_lose_nothing(a: u32, b: u32, n: Int) {
 }
 
 // Feeding in four bytes is the same as xoring them into the register and then shifting it.
-proof fn four_bytes_at_once(register: u32, bytes: [u8]) {
+pub proof fn four_bytes_at_once(register: u32, bytes: [u8]) {
   require bytes.size == 4
 
   claim Crc.register_after(register, polynomial, bytes, 4)

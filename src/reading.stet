@@ -40,6 +40,10 @@ pub fn has_braces(payload: [u8]) -> Bool {
   text.starts_with("\{") and text.ends_with("}")
 }
 
+pub spec fn looks_like_json(payload: [u8]) -> Bool {
+  has_braces(payload) and every byte in payload { byte >= 9 }
+}
+
 // A payload starts with `opening`, and ends with a digit and `closing`. These are its edges. JSON
 // escapes the quotes in a name, so neither can appear anywhere else in it.
 const opening: [u8] = `{"tank":"`.bytes

@@ -14,7 +14,7 @@ must not panic
 
 part record_proofs
 
-import crc
+import crc { Crc }
 import ./crc_proofs
 
 pub const header_size = 8
@@ -59,14 +59,33 @@ pub fn payload_size(header: [u8]) -> Size {
 pub fn origin(header: [u8]) -> u32 {
   require header.size == header_size
 
+  claim every seed: u32 {
+    if header.load_le32(4) == crc.crc32_of(seed, header[..4]) { result == seed }
+  } by {
+    crc_proofs.four_bytes_at_once(~seed, header[..4])
+  }
+
   // The CRC of four bytes xors them into its register and shifts that 32 times. This undoes it.
   var register = ~header.load_le32(4)
-  for _ in 0..32 { register = unshift(register) }
+  for undone in 0..32 {
+    invariant every start: u32 {
+      if Crc.shift_bits(start, crc_proofs.polynomial, 32) == ~header.load_le32(4) {
+        register == Crc.shift_bits(start, crc_proofs.polynomial, 32 - undone)
+      }
+    }
+
+    register = unshift(register)
+  }
+
   ~(register ^ header.load_le32(0))
 }
 
 // Undoes one shift of a CRC-32's register. The top bit shows whether the polynomial was xored in.
 fn unshift(register: u32) -> u32 {
+  claim every before: u32 {
+    if register == Crc.shift_one_bit(before, crc_proofs.polynomial) { result == before }
+  } by bits
+
   low_bit = register >> 31
   ((register ^ (0xedb8_8320 *% low_bit)) <<% 1) | low_bit
 }

@@ -22,6 +22,16 @@ pub proof fn reads_back(at: Size, payload: Payload, rest: [u8]) {
   claim read(at, rest) is :whole(found) and found == payload
 }
 
+// Its header tells where it was written, and it reads back from there, wherever it now lies.
+pub proof fn reads_back_anywhere(at: u32, payload: Payload, rest: [u8]) {
+  require rest.starts_with(record_bytes(at, payload))
+
+  claim origin(rest[..8]) == at and payload_size(rest[..8]) == payload.size
+  claim read(Size(at), rest) is :whole(found) and found == payload
+
+  reads_back(Size(at), payload, rest)
+}
+
 // A crash while the header is written can leave any bytes in its place.
 pub proof fn torn_header_is_unfinished(at: Size, rest: [u8]) {
   require rest.size <= 8
