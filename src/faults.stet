@@ -21,6 +21,18 @@ pub fn Fault.line(self) -> Text {
 // Returns the faults in file order. `copied` are records of `file`, in the order in which they
 // start.
 pub fn locate(file: [u8], copied: [intact.Record]) -> List<Fault> {
+  proved require intact.are_in_order(copied), every next in copied { next.is_intact_in(file) }
+
+  // If there's nothing to report, the file is just the log of these records.
+  claim if result.is_empty() and not copied.is_empty() {
+    file == layout.log_bytes(intact.payloads_of(copied), copied.size)
+  }
+
+  // A byte is reported as skipped just if it isn't kept.
+  claim every position in 0..file.size {
+    is_skipped(result, position) == not is_kept(file, copied, position)
+  }
+
   // Everything before `end` is accounted for. What ends there was written just before
   // `next_origin`.
   var faults = List<Fault>(), end = 0, next_origin: u32? = none
@@ -30,6 +42,24 @@ pub fn locate(file: [u8], copied: [intact.Record]) -> List<Fault> {
   }
 
   for after, next in copied {
+    invariant 0 <= end <= file.size
+    invariant if faults.is_empty() {
+      if next_origin is none {
+        after == 0 and end == 0
+      } else {
+        next_origin == u32.wrap(end)
+          and file[..end] == layout.log_bytes(intact.payloads_of(copied), after)
+      }
+    }
+
+    invariant every position in 0..file.size {
+      if position < end {
+        is_skipped(faults, position) == not is_kept(file, copied, position)
+      } else {
+        not is_skipped(faults, position) and not is_kept(file, copied[..after], position)
+      }
+    }
+
     if next.at > end {
       faults.push(Fault { kind: :skipped(next.at - end), at: end, after })
     } else if next.at < end or next.origin != next_origin {
@@ -46,4 +76,16 @@ pub fn locate(file: [u8], copied: [intact.Record]) -> List<Fault> {
   }
 
   faults
+}
+
+spec fn is_skipped(faults: [Fault], position: Int) -> Bool {
+  any fault in faults {
+    fault.kind is :skipped(size) and fault.at <= position < fault.at + size
+  }
+}
+
+// Whether this byte is part of a copied record, or of a whole signature at byte 0.
+spec fn is_kept(file: [u8], copied: [intact.Record], position: Int) -> Bool {
+  (position < 8 and file.starts_with(layout.signature))
+    or any next in copied { next.at <= position < next.at + next.bytes().size }
 }

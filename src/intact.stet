@@ -9,6 +9,8 @@ pub data Record { at: Size, origin: u32, payload: [u8] }
 
 pub spec fn Record.bytes(self) -> [u8] { record.record_bytes(@origin, @payload) }
 
+pub spec fn payloads_of(records: [Record]) -> [[u8]] { records.map(next => next.payload) }
+
 // It holds a reading, and all its bytes are together, just as a writer would have written them.
 pub spec fn Record.is_intact_in(self, file: [u8]) -> Bool {
   @at <= file.size

@@ -116,8 +116,12 @@ pub fn scan(file: [u8]) -> Scan fails Damage {
 pub fn build(payloads: [[u8]]) -> List<u8> {
   require every payload in payloads { payload.size <= 0xffff_ffff }
 
+  claim result == log_bytes(payloads, payloads.size)
+
   var file = copy signature
-  for payload in payloads {
+  for done, payload in payloads {
+    invariant file == log_bytes(payloads, done)
+
     next: record.Payload = copy payload
     file += record.header(file.size, next) + record.body(file.size, next)
   }

@@ -2,6 +2,7 @@
 import cli
 import io
 import time
+import ./faults { Fault }
 import ./messages { counted, warn }
 import ./reading { Reading }
 import ./storage
@@ -98,9 +99,32 @@ fn check(path: Path) {
 }
 
 fn salvage(path: Path, new_path: Path) {
+  claim never uses files except [storage.salvage]
+
+  // It says nothing until the new log is synced, and then gives each fault and the total.
+  claim before Console.print(_) { storage.salvage(path, new_path) returned _ }
+  claim storage.salvage.calls.size == 1
+  claim if fails { Console.print never called }
+  claim every storage.salvage(_, _) returned salvaged {
+    Console.print.calls.size == salvaged.faults.size + 1
+      and has_reported(salvaged.faults)
+      and Console.print.calls[salvaged.faults.size].args.t
+        == "salvaged {counted(salvaged.count, "reading")}"
+  }
+
   salvaged = storage.salvage(path, new_path)
-  for fault in salvaged.faults { Console.print(fault.line()) }
+  for done, fault in salvaged.faults {
+    invariant Console.print.calls.size == done and has_reported(salvaged.faults[..done])
+
+    Console.print(fault.line())
+  }
+
   Console.print("salvaged {counted(salvaged.count, "reading")}")
+}
+
+spec fn has_reported(faults: [Fault]) -> Bool {
+  Console.print.calls.size >= faults.size
+    and every i, fault in faults { Console.print.calls[i].args.t == fault.line() }
 }
 
 fn report(exit_code: u8, message: Str) -> u8 {
@@ -117,6 +141,11 @@ fn main() -> u8 {
   // Only `add` can change the log.
   claim before storage.open(_) {
     any cli.read<Options>(_) returned options { options.command is :add(_, _, _) }
+  }
+
+  // Only `salvage` makes a new one.
+  claim before storage.salvage(_, _) {
+    any cli.read<Options>(_) returned options { options.command is :salvage(_) }
   }
 
   // The exit code is 0 only if the command that was asked for did its work.

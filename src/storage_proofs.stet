@@ -98,6 +98,20 @@ pub proof fn gap_is_refused(
   prove reading.shows_misplaced_edge(body, next.size)
 }
 
+// The log that a salvage writes opens with all the readings that it copied, and nothing else.
+pub proof fn salvaged_log_opens(damaged: [u8], copied: [intact.Record], log: [u8]) {
+  spec payloads = intact.payloads_of(copied)
+
+  require intact.are_first_copies(copied, damaged)
+  require log.size <= Size.max_items(), log == layout.log_bytes(payloads, copied.size)
+
+  claim parse(log) returns contents
+    and are_stored_as(contents.readings, payloads)
+    and contents.torn_end is none
+
+  opens_with(payloads, payloads.filter_map(payload => reading.decode(payload)), log)
+}
+
 proof fn last_keeps_its_place(written: [record.Payload], new: Reading) {
   require written.size > 0, written[written.size - 1] == new.encode()
 
