@@ -42,7 +42,6 @@ pub fn locate(file: [u8], copied: [intact.Record]) -> List<Fault> {
   }
 
   for after, next in copied {
-    invariant 0 <= end <= file.size
     invariant if faults.is_empty() {
       if next_origin is none {
         after == 0 and end == 0

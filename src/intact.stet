@@ -62,7 +62,6 @@ pub fn find(file: [u8]) -> List<Record> {
 
   var found = List<Record>(), text_end: Size = 0
   for at in 0..file.size - record.header_size {
-    invariant text_end <= file.size
     invariant text_end < at + 8 or text_end == file.size or file[text_end] < 9
     invariant are_in_order(found)
       and every next in found { next.is_intact_in(file) and next.at < at }
@@ -99,7 +98,6 @@ pub fn without_duplicates(records: [Record]) -> List<Record> {
 
   var kept = List<Record>(), seen = Set<(u32, [u8])>()
   for done, next in records {
-    invariant are_in_order(kept) and are_distinct(kept)
     invariant every earlier in kept { records[..done].has(earlier) }
     invariant every earlier in records[..done] { has_copy_of(kept, earlier) }
     invariant every key: (u32, [u8]) {

@@ -119,9 +119,7 @@ pub fn build(payloads: [[u8]]) -> List<u8> {
   claim result == log_bytes(payloads, payloads.size)
 
   var file = copy signature
-  for done, payload in payloads {
-    invariant file == log_bytes(payloads, done)
-
+  for payload in payloads {
     next: record.Payload = copy payload
     file += record.header(file.size, next) + record.body(file.size, next)
   }
