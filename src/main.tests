@@ -394,6 +394,20 @@ test "salvage leaves anything that's at NEW alone, and says so even on a full di
   })
 }
 
+test "salvage asks for a leftover to be renamed first" with scenarios {
+  with_tool(() => {
+    add_both()
+    name = ".new.2138d5192571b731.saving~"
+    write_file(name, log_bytes())
+    expect run_command("{name} salvage new") == CommandResult {
+      exit_code: 3,
+      stderr: "tanklog: {name} was left by a save that didn't finish. Rename it first.\n",
+    }
+
+    expect read_file_bytes(name) == log_bytes() and read_file_bytes("new") is none
+  })
+}
+
 // Leaves a log whose first reading is damaged, and returns its bytes.
 fn damage_log() -> List<u8> {
   add_both()
