@@ -22,7 +22,7 @@ Build it with `stet release -o out/tanklog`, and then:
   closed pipe.
 
 Every command checks the whole file, in memory. A million readings take 100 MB on disk, and a command
-then takes under a second and 300 MB.
+then takes under a second and 300 MB. Salvaging them, or 100 MB of junk, takes about a second.
 
 ## Rescuing a damaged log
 
@@ -67,6 +67,9 @@ A record with bytes missing from inside it can reach the end of the file too. Bu
 bytes. So if such a body has the start of a reading's JSON, or its end, anywhere but where the header
 says, that's damage as well.
 
+Both checksums start from the record's offset. Salvage runs a header's checksum backwards to find the
+offset that it was written at, and the body's checksum then has to agree. It tries that at every byte.
+
 ## What's proved
 
 About crashes, on the disk that src/crash.stet describes. There a power cut keeps the bytes that
@@ -81,7 +84,7 @@ haven't changed since the last sync. It may cut short, zero or garble all the re
 - `add` prints `synced reading N` only once its record is synced. That reading is then the Nth of any
   log that opens and still begins with those bytes, and `list` prints the Nth reading on line N.
 
-About opening any file, by any command:
+About opening any file, by `add`, `list` or `check`:
 - The readings are just those that its whole records hold, in order. None is made up or repeated, and
   a reading decodes to what was encoded.
 - Readings that are followed by nothing, or by a half-written record, are accepted, and the
@@ -98,9 +101,21 @@ About opening any file, by any command:
 - `list` and `check` can't write, and succeed only if the file was accepted. Once its command line is
   accepted, a command exits with 0 only if it did its work.
 
-The proofs stop at the calls of `io.Appender`, which are trusted to do as the model says. They don't
-cover a write or a sync that fails, the file's name in its folder, or another program that writes the
-file. The steps are proved one by one, and no single claim follows a log through a run of crashes.
+About salvaging any file:
+- NEW opens, and has only readings that the file holds intact, unchanged and in the file's order. No
+  record is copied twice.
+- Every intact record is copied, from where it first appears, provided that its JSON is between braces
+  and has no byte below 9. That all readings are like that is only tested. "Nothing to salvage" means
+  that there's no such record, and nothing is created then.
+- A byte is in a `skipped` stretch just if it's in neither a copied record nor the signature. If no
+  place is reported, NEW is an exact copy of the file, and `check` accepts both.
+- Its only write is one `io.save_new` of NEW. It prints nothing unless that succeeded, and then prints
+  each place that it found, and the number of readings in NEW.
+
+The proofs stop at the calls of `io.Appender` and `io.save_new`, which are trusted to do as the model
+and the library say. They don't cover a write or a sync that fails, the file's name in its folder, or
+another program that writes the file. The steps are proved one by one, and no single claim follows a
+log through a run of crashes.
 
 ## What's checked on every add
 
@@ -117,6 +132,11 @@ any of that record.
   of bytes out of small logs, if it starts in a record before the last and spares the last 9 bytes.
 - Commands that run at once, extra bytes, and other damage to several bytes.
 - The place that's reported for a record whose checksums are right but that holds no reading.
+- That NEW is absent or complete after a kill, a power cut or a full disk, that it lasts once it's
+  reported, and that it replaces nothing.
+- That salvaging a sound log reports no place. Also where `bytes missing` is reported, that a stretch
+  takes just one line, the order of the lines, and their "after". The tests compare those with a
+  plain model, on logs with all kinds of damage.
 - The command line, the other exit codes, the text of a listed reading, and all other messages.
 
 ## What it can't tell
@@ -136,3 +156,14 @@ any of that record.
   still reads back until a restart. A later `add` then succeeds, and after the restart the log is
   refused as damaged there. That later, confirmed reading may be lost too. Tests show that the log is
   refused, and that nothing is cut. So once the disk has failed, restart before you add again.
+
+Salvage has these limits too:
+- It can't report whole records that are missing from the very end, or another log's record that was
+  written at just the offset where it now fits.
+- Checksums only hold an offset modulo 4 GiB. So a reading that's added twice, with the same time and
+  an exact multiple of 4 GiB apart, is taken for a duplicate.
+- It can be very slow on a file with over 150 MB of unbroken text, which has no byte below 9. Every
+  record's header breaks such a run.
+- On a disk with no journal, such as FAT, a power cut can spoil NEW's name. On one with neither hard
+  links nor a rename that refuses to replace, such as some shared folders, NEW could replace a file
+  that's created at the same instant.
