@@ -1,10 +1,10 @@
 # Notes
 
 ## Open questions about the spec
-- **Does a killed salvage's own leftover count as an existing file, under rule 8?** NEW is written to
-  a hidden file beside it, which a kill or a power cut can leave behind. Here the next salvage to the
-  same NEW removes that file. Leaving it for good would take the right to write any name in any folder,
-  where today the program may only write the files that its command line names.
+- **Should `export` replace an OUT that's a tank log?** The ticket says to replace any file, but that
+  would destroy synced readings, against rule 1. One slip would do it, such as
+  `tanklog chart.csv export tanks.log` while chart.csv is blank. So here it refuses FILE itself and any
+  other log, and replaces everything else.
 
 ## Rules that must always hold
 1. A reading that I was told is synced comes back intact and in order, whenever the crash came.
@@ -18,9 +18,13 @@
 8. Salvage never changes FILE, or any other existing file.
 9. Whenever salvage is killed, the power is cut or the disk fills, NEW is either absent or complete.
    Once I'm told "salvaged", it survives a crash.
+10. Every value is in an exported table exactly as I typed it, in its reading's row and under its own
+    name.
+11. If an export fails or is killed, OUT is either as it was or the complete new table.
 
 The owner has settled that rules 1 to 3 stop at the limits in README.md, such as a disk that fails to
-save.
+save. And in spite of rule 8, a killed command's own hidden leftover may be removed by the next one
+that writes the same file.
 
 ## Other rules
 - A reading has one or more values, each with a different name. Any name will do, if it has no space,
@@ -43,5 +47,9 @@ save.
 - Two records that share bytes are both intact, as when a lost byte happens to equal its neighbor.
   Salvage copies both, and reports bytes missing at the second. A record and the signature can too.
 - If FILE starts with a record, and not the signature, salvage reports bytes missing at byte 0.
-- Salvage refuses a FILE that's named like the leftover of a killed salvage, with exit code 3, since
-  writing NEW could remove it. Rename it first.
+- Salvage, and export to an OUT, refuse a FILE that's named like a killed command's leftover, with exit
+  code 3, since writing NEW or OUT could remove it. Rename it first.
+- Export takes OUT for a log if it's FILE under any name or link, or starts with the signature. It
+  refuses that with exit code 3, and also a file that it may not read, since it can't tell.
+- If OUT is a link, export replaces the file that it leads to. It refuses a read-only file, a pipe or a
+  terminal, with exit code 3.
