@@ -5,6 +5,7 @@ import time
 import ./faults { Fault }
 import ./messages { counted, warn }
 import ./reading { Reading }
+import ./sheet
 import ./storage
 
 // Only the engine touches the log, so its claims cover every command.
@@ -18,6 +19,7 @@ type Command =
   | list                                              // print every reading, in the order added
   | check                                             // verify every record, and change nothing
   | salvage(new: cli.File)                            // copy the intact readings to a new log
+  | export                                            // print the readings as CSV
 
 type ValueWords = List<Text> where it.size > 0
 
@@ -74,6 +76,10 @@ fn list(path: Path) {
     Console.print(stored.line())
   }
 
+  warn_of_torn_end(contents)
+}
+
+fn warn_of_torn_end(contents: storage.Contents) {
   if contents.torn_end is some(torn) { warn("the next add will trim {torn.describe()}") }
 }
 
@@ -127,6 +133,14 @@ spec fn has_reported(faults: [Fault]) -> Bool {
     and every i, fault in faults { Console.print.calls[i].args.t == fault.line() }
 }
 
+fn print_table(path: Path) {
+  contents = storage.read(path)
+  columns = sheet.Columns.of(contents.readings)
+  Console.print(columns.header())
+  for stored in contents.readings { Console.print(columns.row(stored)) }
+  warn_of_torn_end(contents)
+}
+
 fn report(exit_code: u8, message: Str) -> u8 {
   warn(message)
   exit_code
@@ -155,6 +169,7 @@ fn main() -> u8 {
       :list => list returned _
       :check => check returned _
       :salvage(_) => salvage returned _
+      :export => print_table returned _
     }
   }
 
@@ -166,6 +181,7 @@ fn main() -> u8 {
       :list => list(path)
       :check => check(path)
       :salvage(new) => salvage(path, new.path())
+      :export => print_table(path)
     }
   } catch e {
     return match e {

@@ -86,7 +86,7 @@ test "every command refuses a corrupted length, and leaves the file alone" with 
     stderr = "tanklog: log is damaged at byte {second_at}: "
       + "a record's length doesn't match its checksum. Nothing was changed.\n"
       + salvage_hint
-    for command in [add_reef, "log list", "log check"] {
+    for command in [add_reef, "log list", "log check", "log export"] {
       expect run_command(command) == CommandResult { exit_code: 1, stderr }
       expect log_bytes() == damaged
     }
@@ -110,7 +110,7 @@ test "every command refuses a record with bytes missing, and keeps the one after
     stderr = "tanklog: log is damaged at byte 105: "
       + "bytes are missing from a record. Nothing was changed.\n"
       + salvage_hint
-    for command in ["log check", "log list", add_reef] {
+    for command in ["log check", "log list", "log export", add_reef] {
       expect run_command(command) == CommandResult { exit_code: 1, stderr }
       expect log_bytes() == damaged
     }
@@ -150,7 +150,7 @@ test "a bad reading is refused before the file is touched" with scenarios {
 
 test "a missing log is an error, and not an empty one" with scenarios {
   with_tool(() => {
-    expect run_command(each("log list", "log check"))
+    expect run_command(each("log list", "log check", "log export"))
       == CommandResult { exit_code: 3, stderr: "tanklog: \"log\": no such file or folder\n" }
   })
 }
@@ -456,5 +456,71 @@ test "a salvage and another command at once act as if one ran after the other" w
     other = each(add_reef, "new add cichlids pH=8 --time 2027-01-06T08:30:00Z", "log salvage new")
     (first, second) = each(("log salvage new", other), (other, "log salvage new"))
     check_concurrent(first, second, reads: ["log list", "new list"])
+  })
+}
+
+// ## Export
+
+fn four_readings() -> List<u8> {
+  concat([
+    "TANKLOG1",
+    hex("5a00000035184040"),
+    `{"tank":"reef","time":"2027-01-01T08:08:00Z","values":[{"name":"salinity","number":"35"}]}`,
+    hex("426558774f010000707d0838"),
+    `{"tank":"community tank","time":"2027-01-02T08:16:00Z",`,
+    `"values":[{"name":"pH","number":"8.2"},{"name":"KH","number":"9"},`,
+    `{"name":"NO3","number":"10"},{"name":"temp","number":"25.5"},{"name":"Ca","number":"420"},`,
+    `{"name":"Mg","number":"1350"},{"name":"PO4","number":"0.03"},{"name":"NH3","number":"0"},`,
+    `{"name":"salinity","number":"35"}]}`,
+    hex("41775e4151000000607c7258"),
+    `{"tank":"QT","time":"2027-01-03T08:14:00Z","values":[{"name":"KH","number":"9"}]}`,
+    hex("4e53140f5500000000044a5b"),
+    `{"tank":"reef","time":"2027-01-04T08:08:00Z","values":[{"name":"pH","number":"8.2"}]}`,
+    hex("051f172a"),
+  ])
+}
+
+const four_rows = "time,tank,salinity,pH,KH,NO3,temp,Ca,Mg,PO4,NH3\n"
+  + "2027-01-01T08:08:00Z,reef,35,,,,,,,,\n"
+  + "2027-01-02T08:16:00Z,community tank,35,8.2,9,10,25.5,420,1350,0.03,0\n"
+  + "2027-01-03T08:14:00Z,QT,,,9,,,,,,\n"
+  + "2027-01-04T08:08:00Z,reef,,8.2,,,,,,,\n"
+
+test "export prints a column for each name, and a row for each reading" with scenarios {
+  with_tool(() => {
+    write_file("log", four_readings())
+    expect run_command("log export") == CommandResult { stdout: four_rows }
+
+    values = `ph=7.20 KH=007 NO₃,N=0.50 tank=2 '6"=-120'`
+    expect run_command(`log add 'the "big", one' ` + "{values} --time 2026-12-31T23:30:00-08:00")
+      == CommandResult { stdout: "synced reading 5\n" }
+    expect run_command("log export") == CommandResult {
+      stdout: [
+        `time,tank,salinity,pH,KH,NO3,temp,Ca,Mg,PO4,NH3,ph,"NO₃,N",tank,"6"""`,
+        `2027-01-01T08:08:00Z,reef,35,,,,,,,,,,,,`,
+        `2027-01-02T08:16:00Z,community tank,35,8.2,9,10,25.5,420,1350,0.03,0,,,,`,
+        `2027-01-03T08:14:00Z,QT,,,9,,,,,,,,,,`,
+        `2027-01-04T08:08:00Z,reef,,8.2,,,,,,,,,,,`,
+        `2027-01-01T07:30:00Z,"the ""big"", one",,,007,,,,,,,7.20,0.50,2,-120`,
+      ].join("\n") + "\n",
+    }
+  })
+}
+
+test "an empty log's table has just its header" with scenarios {
+  with_tool(() => {
+    write_file("log", each("", "TANKLOG1").bytes)
+    expect run_command("log export") == CommandResult { stdout: "time,tank\n" }
+  })
+}
+
+const first_row = "time,tank,salinity\n2027-01-01T08:08:00Z,reef,35\n"
+const torn_warning = "tanklog: the next add will trim a half-written end of 40 bytes at byte 110\n"
+
+test "export warns of a half-written end, and leaves it there" with scenarios {
+  with_tool(() => {
+    write_file("log", four_readings()[..150])
+    expect run_command("log export") == CommandResult { stdout: first_row, stderr: torn_warning }
+    expect log_bytes() == four_readings()[..150]
   })
 }
