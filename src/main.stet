@@ -9,7 +9,13 @@ import ./sheet
 import ./storage
 
 // Only the engine touches the log, so its claims cover every command.
-claim never uses files except [storage.read, storage.open, storage.Writer.append, storage.salvage]
+claim never uses files except [
+  storage.read,
+  storage.open,
+  storage.Writer.append,
+  storage.salvage,
+  storage.export,
+]
 
 // Keeps water chemistry readings in a log that survives crashes.
 data Options { file: cli.File, command: Command }
@@ -19,7 +25,7 @@ type Command =
   | list                                              // print every reading, in the order added
   | check                                             // verify every record, and change nothing
   | salvage(new: cli.File)                            // copy the intact readings to a new log
-  | export                                            // print the readings as CSV
+  | export(out: cli.File?)                            // print the readings as CSV, or save to OUT
 
 type ValueWords = List<Text> where it.size > 0
 
@@ -141,6 +147,12 @@ fn print_table(path: Path) {
   warn_of_torn_end(contents)
 }
 
+fn save_table(path: Path, out: Path) {
+  contents = storage.export(path, out)
+  Console.print("exported {counted(contents.readings.size, "reading")}")
+  warn_of_torn_end(contents)
+}
+
 fn report(exit_code: u8, message: Str) -> u8 {
   warn(message)
   exit_code
@@ -169,7 +181,8 @@ fn main() -> u8 {
       :list => list returned _
       :check => check returned _
       :salvage(_) => salvage returned _
-      :export => print_table returned _
+      :export(none) => print_table returned _
+      :export(some(_)) => save_table returned _
     }
   }
 
@@ -181,7 +194,8 @@ fn main() -> u8 {
       :list => list(path)
       :check => check(path)
       :salvage(new) => salvage(path, new.path())
-      :export => print_table(path)
+      :export(none) => print_table(path)
+      :export(some(out)) => save_table(path, out.path())
     }
   } catch e {
     return match e {

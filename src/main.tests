@@ -2,8 +2,8 @@
 import codec
 import file_details
 import server/scenarios {
-  CommandResult, check_all_or_nothing, check_concurrent, main_host, power_loss, read_file_bytes,
-  run_command, start_command, write_file,
+  CommandResult, check_all_or_nothing, check_concurrent, main_host, power_loss, read_file,
+  read_file_bytes, run_command, start_command, write_file,
 }
 
 const add_reef = "log add reef pH=8.20 KH=9 --time 2027-01-06T08:30:00Z"
@@ -522,5 +522,89 @@ test "export warns of a half-written end, and leaves it there" with scenarios {
     write_file("log", four_readings()[..150])
     expect run_command("log export") == CommandResult { stdout: first_row, stderr: torn_warning }
     expect log_bytes() == four_readings()[..150]
+  })
+}
+
+const old_table = "time,tank,pH\n2026-12-30T08:00:00Z,reef,8.1\n"
+
+test "with OUT, export saves the table there, in place of any old one" with scenarios {
+  with_tool(() => {
+    write_file("log", four_readings())
+    if each(false, true) {
+      write_file("chart.csv", each("", old_table, old_table.repeat(99)))
+    }
+
+    expect run_command("log export chart.csv") == CommandResult { stdout: "exported 4 readings\n" }
+    expect read_file("chart.csv") == four_rows
+
+    write_file("log", four_readings()[..150])
+    expect run_command("log export chart.csv")
+      == CommandResult { stdout: "exported 1 reading\n", stderr: torn_warning }
+    expect read_file("chart.csv") == first_row and log_bytes() == four_readings()[..150]
+
+    write_file("log", "TANKLOG1")
+    expect run_command("log export chart.csv") == CommandResult { stdout: "exported 0 readings\n" }
+    expect read_file("chart.csv") == "time,tank\n"
+  })
+}
+
+test "if FILE is missing or damaged, export fails as list does, and keeps OUT" with scenarios {
+  with_tool(() => {
+    write_file("chart.csv", old_table)
+    is_damaged = each(false, true)
+    if is_damaged { write_file("log", four_readings().replace(`"9"`, `"8"`)) }
+    result = run_command("log export chart.csv")
+    expect result == run_command("log list")
+    expect result.exit_code == if is_damaged { 1 } else { 3 }
+    expect read_file("chart.csv") == old_table
+  })
+}
+
+test "if OUT can't be written, export names it and says why" with scenarios {
+  with_tool(() => {
+    write_file("log", four_readings())
+    write_file("folder/inside", "")
+    write_file("chart.csv", old_table)
+    main_host().edit_disk(disk => { disk.free_bytes = each(0, 100) })
+    for (out, reason) in [
+      ("missing/chart.csv", "no such file or folder"),
+      ("folder", "it's a folder"),
+      ("chart.csv", "the disk is full"),
+    ] {
+      expect run_command("log export {out}")
+        == CommandResult { exit_code: 3, stderr: "tanklog: \"{out}\": {reason}\n" }
+    }
+
+    expect read_file("chart.csv") == old_table
+    main_host().edit_disk(disk => {
+      expect disk.files.keys().sorted() == ["chart.csv", "folder/inside", "log"]
+    })
+  })
+}
+
+test "whatever fails, OUT is as it was or complete, and lasts once it's reported" with scenarios {
+  with_tool(() => {
+    write_file("log", four_readings())
+    if each(false, true) { write_file("chart.csv", old_table) }
+    before = read_file("chart.csv")
+    result = simulate(() => run_command("log export chart.csv"))
+    power_loss()
+    expect log_bytes() == four_readings()
+    expect read_file("chart.csv") == four_rows
+      or (read_file("chart.csv") == before and result.stdout == "" and result.exit_code != 0)
+
+    // The next export clears away whatever that one left.
+    expect run_command("log export chart.csv").exit_code == 0
+    main_host().edit_disk(disk => { expect disk.files.keys().sorted() == ["chart.csv", "log"] })
+  })
+}
+
+test "an export and another command at once act as if one ran after the other" with scenarios {
+  set_time_limit(120s)
+  with_tool(() => {
+    write_file("log", four_readings()[..150])
+    export = "log export chart.csv"
+    (first, second) = each((export, add_reef), (add_reef, export), (export, export))
+    check_concurrent(first, second)
   })
 }

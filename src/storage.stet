@@ -11,6 +11,7 @@ import ./layout
 import ./messages { counted, warn }
 import ./reading { Reading }
 import ./record
+import ./sheet
 
 // The file can't be opened, because of what's at this offset.
 pub data Refused { at: Size, reason: Text }
@@ -125,6 +126,21 @@ pub fn salvage(path: Path, new_path: Path) -> Salvaged {
 
   io.save_new(new_path, layout.build(copied.map(found => found.payload)))
   Salvaged { count: copied.size, faults: faults.locate(bytes, copied) }
+}
+
+// Saves a log's readings as a table, and returns what the log holds. The table only replaces `out`
+// once it's complete and synced.
+pub fn export(path: Path, out: Path) -> Contents {
+  contents = read(path)
+  columns = sheet.Columns.of(contents.readings)
+
+  // It's written a row at a time, since empty cells can make it far larger than the log.
+  io.save_with(out, add => {
+    add("{columns.header()}\n")
+    for stored in contents.readings { add("{columns.row(stored)}\n") }
+  })
+
+  contents
 }
 
 fn is_leftover(path: Path) -> Bool {

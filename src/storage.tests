@@ -659,3 +659,21 @@ test "after any damage, salvage agrees with a plain model" (harms: Harms) {
 
   expect log_bytes() == file
 }
+
+// ## Export
+
+test "a power cut or a failed call at any step of an export leaves the old table or the new" {
+  _ = add_with_name_sizes([40_000, 1, 40_000])  // This takes more than one write.
+  _ = export("log", "expected")
+  io.save("out", "old")
+  step = each(0..=max_calls)
+  if each(false, true) { Disk.power_loss_after = step } else { Fs.failing_calls = [step] }
+  is_confirmed = { export("log", "out").readings.size == 3 } catch io.Error(_) { false }
+  if step == max_calls { expect is_confirmed }
+
+  Fs.failing_calls = []
+  Disk.garbles_torn_writes = true
+  Disk.restart(each(0..4))
+  expect io.read("out") == io.read("expected")
+    or (io.read("out") == "old".bytes and not is_confirmed)
+}
