@@ -582,6 +582,58 @@ test "if OUT can't be written, export names it and says why" with scenarios {
   })
 }
 
+fn refusal_to_replace(name: Str) -> CommandResult {
+  CommandResult {
+    exit_code: 3,
+    stderr: "tanklog: {name} is a tank log, so export won't replace it. Nothing was changed.\n",
+  }
+}
+
+test "export never replaces FILE, by any name, even if it's still empty" with scenarios {
+  with_tool(() => {
+    before = copy four_readings().first_items(each(0, 3, 8, 1000))
+    write_file("log", before)
+    write_file("folder/inside", "")
+    main_host().edit_disk(disk => with Fs, Disk, FileInfo, FileControl = edit disk {
+      file_details.make_symlink("log", "link")
+    })
+
+    for (file, out) in [
+      ("log", "log"),
+      ("log", "folder/../log"),
+      ("log", "link"),
+      ("link", "log"),
+    ] {
+      expect run_command("{file} export {out}") == refusal_to_replace(out)
+      expect log_bytes() == before
+    }
+  })
+}
+
+test "export never replaces another log, as when FILE and OUT are swapped" with scenarios {
+  with_tool(() => {
+    before = each(four_readings(), four_readings().replace(`"9"`, `"8"`))
+    write_file("log", before)
+    write_file("chart.csv", "")
+    expect run_command("chart.csv export log") == refusal_to_replace("log")
+    expect log_bytes() == before
+  })
+}
+
+test "export asks for a leftover to be renamed first, unless it only prints" with scenarios {
+  with_tool(() => {
+    name = ".new.2138d5192571b731.saving~"
+    write_file(name, four_readings())
+    expect run_command("{name} export new") == CommandResult {
+      exit_code: 3,
+      stderr: "tanklog: {name} was left by a save that didn't finish. Rename it first.\n",
+    }
+
+    expect run_command("{name} export") == CommandResult { stdout: four_rows }
+    expect read_file_bytes("new") is none
+  })
+}
+
 test "whatever fails, OUT is as it was or complete, and lasts once it's reported" with scenarios {
   with_tool(() => {
     write_file("log", four_readings())

@@ -22,8 +22,11 @@ pub data TooLarge {}
 // The file has no intact record.
 pub data NothingToSalvage {}
 
-// The file to salvage is named like the hidden one that a killed salvage leaves.
+// The file to read is named like the hidden one that a killed salvage or export leaves.
 pub data Leftover {}
+
+// The file that a table would replace is a log.
+pub data WouldReplaceLog { name: Text }
 
 // The bytes at the end of a file that a crash left half-written.
 pub data TornEnd { at: Size, size: Size }
@@ -132,15 +135,28 @@ pub fn salvage(path: Path, new_path: Path) -> Salvaged {
 // once it's complete and synced.
 pub fn export(path: Path, out: Path) -> Contents {
   contents = read(path)
-  columns = sheet.Columns.of(contents.readings)
+
+  // The save mustn't destroy readings, by replacing a log or by clearing one away as a leftover.
+  if io.is_same_file(path, out) or has_signature(out) {
+    fail WouldReplaceLog { name: out.display() }
+  }
+
+  if is_leftover(path) { fail Leftover {} }
 
   // It's written a row at a time, since empty cells can make it far larger than the log.
+  columns = sheet.Columns.of(contents.readings)
   io.save_with(out, add => {
     add("{columns.header()}\n")
     for stored in contents.readings { add("{columns.row(stored)}\n") }
   })
 
   contents
+}
+
+fn has_signature(path: Path) -> Bool {
+  // Reading a pipe or a terminal could wait forever.
+  io.stat(path)?.kind == :file
+    and io.open(path).read_exact(0, layout.signature.size) == layout.signature
 }
 
 fn is_leftover(path: Path) -> Bool {

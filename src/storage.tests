@@ -677,3 +677,12 @@ test "a power cut or a failed call at any step of an export leaves the old table
   expect io.read("out") == io.read("expected")
     or (io.read("out") == "old".bytes and not is_confirmed)
 }
+
+test "no failed call lets an export replace a log" {
+  add(sample(1))
+  before = log_bytes()
+  io.save("other", before)
+  Fs.failing_calls = [each(0..=max_calls)]
+  expect export("log", if each(false, true) { "log" } else { "other" }) fails _
+  expect Fs.files["log"] == before and Fs.files["other"] == before
+}
