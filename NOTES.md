@@ -51,5 +51,5 @@ that writes the same file.
   code 3, since writing NEW or OUT could remove it. Rename it first.
 - Export takes OUT for a log if it's FILE under any name or link, or starts with the signature. It
   refuses that with exit code 3, and also a file that it may not read, since it can't tell.
-- If OUT is a link, export replaces the file that it leads to. It refuses a read-only file, a pipe or a
-  terminal, with exit code 3.
+- If OUT is a link, export replaces the file that it leads to. It refuses a pipe, a terminal, and a
+  file or folder that it may not write, with exit code 3.

@@ -8,7 +8,7 @@ from pathlib import Path
 
 COUNT = 1_000_000
 TIME = "2027-01-06T08:30:00Z"
-log = Path("log")
+log, out = Path("log"), Path("chart.csv")
 
 
 def run(*arguments):
@@ -21,9 +21,16 @@ def record(at, number):
     return b"".join(part + struct.pack("<I", zlib.crc32(part, at)) for part in parts)
 
 
+def has_partial_table():
+    try:
+        return any(hidden.stat().st_size > 0 for hidden in Path().glob(f".{out}.*"))
+    except FileNotFoundError:
+        return False  # It has just been renamed.
+
+
 def expect_refused(damaged, at):
     log.write_bytes(damaged)
-    for arguments in [["check"], ["list"], ["add", "reef", "pH=7"]]:
+    for arguments in [["check"], ["list"], ["export"], ["add", "reef", "pH=7"]]:
         result = run(*arguments)
         assert result.returncode == 1 and result.stdout == ""
         assert f"damaged at byte {at}:" in result.stderr
@@ -43,6 +50,21 @@ assert run("add", "reef", f"pH=7.{COUNT}", "--time", TIME).stdout == f"synced re
 assert log.read_bytes() == data + last
 assert run("list").stdout == "".join(f"{TIME}\treef\tpH=7.{n}\n" for n in range(COUNT + 1))
 
+table = "time,tank,pH\n" + "".join(f"{TIME},reef,7.{n}\n" for n in range(COUNT + 1))
+assert run("export").stdout == table
+assert run("export", out).stdout == f"exported {COUNT + 1} readings\n"
+assert out.read_text() == table
+
+# An export is killed once it has written a part of the new table. The next clears that away.
+out.write_text("old")
+export = subprocess.Popen([os.environ["PROGRAM"], log, "export", out], stdout=subprocess.DEVNULL)
+while export.poll() is None and not has_partial_table():
+    pass
+export.kill()
+export.wait()
+assert out.read_text() in ("old", table)
+assert run("export", out).returncode == 0 and not has_partial_table()
+
 # The middle record is given the length that would make it end just where the file does.
 struct.pack_into("<I", data, middle, len(data) - middle - 12)
 expect_refused(data, middle)
@@ -59,3 +81,13 @@ end = len(data)
 for number in range(1000):
     data += record(len(data), number)
 expect_refused(data[:100] + data[end:], 8)
+
+# Undamaged, it gives each of those readings 20,000 empty cells.
+log.write_bytes(data)
+names, numbers = zip(*(value.split("=") for value in values))
+assert run("export", out).returncode == 0
+assert out.read_text().splitlines() == [
+    f"time,tank,{','.join(names)},pH",
+    f"{TIME},{tank},{','.join(numbers)},",
+    *(f"{TIME},reef,{',' * len(names)}7.{number}" for number in range(1000)),
+]

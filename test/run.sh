@@ -63,6 +63,20 @@ mkdir pond
 ln -s ../log pond/log
 expect_exit 0 pond/log add pond pH=7
 
+# Export follows a link to its table, and neither replaces the log nor waits for a pipe.
+ln -s pond/chart.csv chart.csv
+expect_exit 0 log export chart.csv
+expect_exit 0 log export
+cmp out pond/chart.csv
+cp log before
+ln log hard_link
+mkfifo pipe
+for name in "$PWD/log" pond/log hard_link pipe; do
+  expect_exit 3 log export "$name"
+  expect_text err "$name"
+  cmp log before
+done
+
 expect_exit 3 missing check
 expect_exit 0 --help
 expect_text out usage
