@@ -140,14 +140,52 @@ spec fn has_reported(faults: [Fault]) -> Bool {
 }
 
 fn print_table(path: Path) {
+  claim never uses files except [storage.read]
+
+  // It prints the header and then each reading's row, and nothing unless the file is accepted.
+  claim if fails { Console.print never called }
+  claim if succeeds {
+    any storage.read(from) returned contents {
+      from == path
+        and has_printed_table(
+          sheet.first_appearances(sheet.names_in(contents.readings)),
+          contents.readings,
+        )
+    }
+  }
+
   contents = storage.read(path)
   columns = sheet.Columns.of(contents.readings)
   Console.print(columns.header())
-  for stored in contents.readings { Console.print(columns.row(stored)) }
+  for done, stored in contents.readings {
+    invariant has_printed_table(columns.names, contents.readings[..done])
+
+    Console.print(columns.row(stored))
+  }
+
   warn_of_torn_end(contents)
 }
 
+spec fn has_printed_table(names: [[u8]], readings: [Reading]) -> Bool {
+  Console.print.calls.size == 1 + readings.size
+    and Console.print.calls[0].args.t == sheet.header_for(names)
+    and every i, stored in readings {
+      Console.print.calls[1 + i].args.t == sheet.row_for(stored, names)
+    }
+}
+
 fn save_table(path: Path, out: Path) {
+  claim never uses files except [storage.export]
+
+  // It says nothing until the table is saved, and then just how many readings that has.
+  claim before Console.print(line) {
+    any storage.export(from, to) returned contents {
+      from == path and to == out and line == "exported {counted(contents.readings.size, "reading")}"
+    }
+  }
+
+  claim Console.print.calls.size == if succeeds { 1 } else { 0 }
+
   contents = storage.export(path, out)
   Console.print("exported {counted(contents.readings.size, "reading")}")
   warn_of_torn_end(contents)
@@ -172,6 +210,11 @@ fn main() -> u8 {
   // Only `salvage` makes a new one.
   claim before storage.salvage(_, _) {
     any cli.read<Options>(_) returned options { options.command is :salvage(_) }
+  }
+
+  // Only `export` with an OUT replaces a file.
+  claim before storage.export(_, _) {
+    any cli.read<Options>(_) returned options { options.command is :export(some(_)) }
   }
 
   // The exit code is 0 only if the command that was asked for did its work.

@@ -134,6 +134,24 @@ pub fn salvage(path: Path, new_path: Path) -> Salvaged {
 // Saves a log's readings as a table, and returns what the log holds. The table only replaces `out`
 // once it's complete and synced.
 pub fn export(path: Path, out: Path) -> Contents {
+  // Its only write is one save of `out`, and it succeeds only if that did.
+  claim never uses files except [files.read, io.File.lock, io.save_with]
+  claim io.save_with.calls.size <= 1
+  claim if succeeds { io.save_with returned _ }
+
+  // By then it has accepted this log, and found that `out` is neither this log nor another.
+  claim before io.save_with(saved, is_durable, _) {
+    saved == out
+      and is_durable
+      and read(path) returned _
+      and io.is_same_file(path, out) returned false
+      and has_signature(out) returned false
+  }
+
+  claim if succeeds {
+    any read(from) returned contents { from == path and contents == result }
+  }
+
   contents = read(path)
 
   // The save mustn't destroy readings, by replacing a log or by clearing one away as a leftover.
