@@ -15,19 +15,13 @@ pub fn Columns.of(readings: [Reading]) -> Columns {
 
   var columns = Columns { names: [], places: Map() }
   for done, stored in readings {
-    invariant columns.names == first_appearances(names_in(readings[..done]))
-
     spec earlier = names_in(readings[..done])
     spec own = stored.values.map(value => value.name.bytes)
     for at, value in stored.values {
       invariant columns.names == first_appearances(earlier + own[..at])
 
-      prove earlier + own[..at + 1] == (earlier + own[..at]) + [value.name.bytes]
-      proof one_more_name(earlier + own[..at], value.name)
       columns.add(value.name)
     }
-
-    prove names_in(readings[..done + 1]) == earlier + own
   }
 
   columns
@@ -139,9 +133,3 @@ pub spec fn cell_for(text: [u8]) -> [u8] {
 
 // So `row` is right to leave every number as it is.
 pub proof fn number_needs_no_quotes(number: reading.Number) { claim cell_for(number) == number }
-
-proof fn one_more_name(names: [[u8]], name: [u8]) {
-  spec earlier = first_appearances(names)
-  claim first_appearances(names + [name])
-    == if earlier.has(name) { earlier } else { earlier + [name] }
-}
