@@ -17,12 +17,36 @@ Build it with `stet release -o out/tanklog`, and then:
   printing `synced`, the reading may or may not be there, so look before you add it again.
 - `list` and `check` never change the file. They report a half-written end, and still succeed.
 - `salvage NEW` copies the intact readings of a damaged log to a new one, as below.
+- `export [OUT]` gives the readings as a table for a spreadsheet, as below.
 - The exit code is 1 for a damaged file or nothing to salvage, 2 for a bad command line, and 3 if a
-  file can't be read or written, or NEW exists. If the output can't be written it's 101, or 141 for a
-  closed pipe.
+  file can't be read or written, NEW exists or OUT is a log. If standard output can't be written it's
+  101, or 141 for a closed pipe.
 
 Every command checks the whole file, in memory. A million readings take 100 MB on disk, and a command
 then takes under a second and 300 MB. Salvaging them, or 100 MB of junk, takes about a second.
+
+## Exporting a table
+
+    $ out/tanklog tanks.log add "pond, north" pH=7.4 NO3=10 --time 2027-01-07T09:00:00Z
+    synced reading 2
+    $ out/tanklog tanks.log export
+    time,tank,pH,KH,NO3
+    2027-01-06T08:30:00Z,reef,8.20,9,
+    2027-01-07T09:00:00Z,"pond, north",7.4,,10
+    $ out/tanklog tanks.log export chart.csv
+    exported 2 readings
+
+- Each value's name has a column, in the order in which the names first appear. Each reading has a
+  row, in `list`'s order, with an empty cell for a value that it lacks.
+- The table is CSV in UTF-8, and each line ends with a line feed. A cell is in double quotes only if it
+  has a comma or a double quote. Nothing else is escaped, so a spreadsheet may still show 8.20 as 8.2,
+  or take a name that starts with `+`, `-` or `@` for a formula.
+- The log is only read, with the same failures and the same warning as in `list`.
+- With OUT, the table replaces any file of that name without asking, except a tank log. If the export
+  fails or is killed, OUT is as it was or complete. A kill can leave a hidden file beside it, which the
+  next export to that OUT removes.
+- The time that it takes grows with rows times columns. A million readings take under a second if they
+  have one name, and 5 seconds if they have a thousand different ones, which makes a table of 1 GB.
 
 ## Rescuing a damaged log
 
@@ -84,7 +108,7 @@ haven't changed since the last sync. It may cut short, zero or garble all the re
 - `add` prints `synced reading N` only once its record is synced. That reading is then the Nth of any
   log that opens and still begins with those bytes, and `list` prints the Nth reading on line N.
 
-About opening any file, by `add`, `list` or `check`:
+About opening any file, by `add`, `list`, `check` or `export`:
 - The readings are just those that its whole records hold, in order. None is made up or repeated, and
   a reading decodes to what was encoded.
 - Readings that are followed by nothing, or by a half-written record, are accepted, and the
@@ -112,10 +136,19 @@ About salvaging any file:
 - Its only write is one `io.save_new` of NEW. It prints nothing unless that succeeded, and then prints
   each place that it found, and the number of readings in NEW.
 
-The proofs stop at the calls of `io.Appender` and `io.save_new`, which are trusted to do as the model
-and the library say. They don't cover a write or a sync that fails, the file's name in its folder, or
-another program that writes the file. The steps are proved one by one, and no single claim follows a
-log through a run of crashes.
+About exporting any log:
+- Without OUT, it writes no file, and prints just the header and then each reading's row, in order. The
+  header has each name once, in the order in which they first appear. A row has each of its reading's
+  values, unchanged and under its own name, and its other values' cells are empty. A cell is quoted
+  just if it has a comma or a quote. If the log is refused, no line of the table is printed.
+- With OUT, its only write is one `io.save_with` of OUT. That comes after the log was accepted, and
+  after the checks that OUT isn't a log have passed. It prints nothing unless the save succeeded, and
+  then just the number of readings. What it passes to the save, and those checks, are only tested.
+
+The proofs stop at the calls of `io.Appender`, `io.save_new` and `io.save_with`, which are trusted to do
+as the model and the library say. They don't cover a write or a sync that fails, the file's name in its
+folder, or another program that writes the file. The steps are proved one by one, and no single claim
+follows a log through a run of crashes.
 
 ## What's checked on every add
 
@@ -137,6 +170,9 @@ any of that record.
 - That salvaging a sound log reports no place. Also where `bytes missing` is reported, that a stretch
   takes just one line, the order of the lines, and their "after". The tests compare those with a
   plain model, on logs with all kinds of damage.
+- That OUT gets the same table that's printed without it, and that a CSV reader gets its cells back.
+- That OUT is as it was or complete after a kill, a power cut, a full disk or another failed call, and
+  that it lasts once it's reported. Also that export recognizes a log at OUT.
 - The command line, the other exit codes, the text of a listed reading, and all other messages.
 
 ## What it can't tell
@@ -167,3 +203,8 @@ Salvage has these limits too:
 - On a disk with no journal, such as FAT, a power cut can spoil NEW's name. On one with neither hard
   links nor a rename that refuses to replace, such as some shared folders, NEW could replace a file
   that's created at the same instant.
+
+And so does export:
+- It knows another log at OUT by its signature, and looks before it writes. So it would replace a log
+  whose signature is ruined, or one that another command creates at OUT during the export.
+- On a disk with no journal, such as FAT, a power cut can lose both the old OUT and the new one.
