@@ -1,0 +1,55 @@
+# Reviews
+
+## 2027-01-06, at 1a2c302
+
+One small bug. Outside the limits that README.md and NOTES.md name, no reading was lost or changed.
+
+### Tried, on the built program
+- 4,000 small logs with up to three kinds of damage each. `salvage` agreed with a separate model, and
+  `add` never trimmed an intact record or changed a refused file. Also a log cut at every byte.
+- 150 logs with quotes, commas, JSON and Unicode in their names, exported both ways and read back by
+  Python's CSV reader. Times at the edges of years 0 and 9999, leap seconds and nanoseconds.
+- 376 failed system calls and kills, one per run, across `add`, `salvage` and `export`.
+- 100 adds and 100 exports at once, a log replaced while an `add` waits, and `list` piped into `add`.
+- Links, pipes, devices, closed outputs, and file names of 255 bytes or that aren't UTF-8.
+- A million readings, a reading with 60,000 values, and 100 MB of junk: each under a second.
+
+Not tried: a real power cut, a FAT disk, or a user other than root.
+
+### Bugs
+1. **An export that's killed while it overlaps another leaves a hidden file that later exports don't
+   remove.** It only wastes disk space: OUT and the log are right.
+   - Input: big.log has a million readings with a thousand names, so an export takes some seconds.
+
+         tanklog big.log export o.csv & sleep 1
+         timeout -s INT 2 tanklog big.log export o.csv
+         wait; tanklog big.log export o.csv; ls -A
+
+   - Right: no hidden file is left. README.md says that a kill can leave one, "which the next export
+     to that OUT removes".
+   - Seen: `.o.csv.2ba3fc7e70fc58a8-2.saving~` stayed, with 695 MB. In a similar run, it was still
+     there after three more exports. A lone killed export's file is removed as promised.
+
+### Known gaps that could hurt, for the owner to decide
+1. **Export destroys a log whose signature is damaged.** With the first byte of tanks.log changed and
+   chart.csv blank, the swapped command `tanklog chart.csv export tanks.log` printed
+   `exported 0 readings`. Three intact readings, which salvage could have rescued, became `time,tank`.
+2. **Export destroys a log that's created at OUT while it runs.** `add` printed `synced reading 1`
+   during a paused export, which then replaced that log and succeeded.
+3. **Salvage is slow on a lot of text.** 200 MB of JSON indented by four spaces took 296 seconds, and
+   100 MB of it took 0.2. 200 MB of JSON with a reading on each line took 0.5.
+4. **Another log's record passes unnoticed at the offset where it was written.** With the second of
+   three records replaced by another log's second, salvage reported no place. README.md gives this as
+   salvage's limit, but `check` and `add` accept that log too.
+5. **A log that's cut at a record's end looks sound.** One that was emptied, as by the shell's `>`,
+   exports 0 readings over last week's table, which may be the last copy of them.
+
+No document names this one: of two exports to one OUT, the last to finish wins. A paused export
+replaced a newer table, which had one more reading, and both succeeded.
+
+The owner has settled these already, and they behave as described:
+- A confirmed last reading with one changed digit is trimmed as half-written, with a warning.
+- So is what's left after a gap of whole records, or one that spares under 9 bytes. Without bytes 98
+  to 291 of three 97-byte records, `check` says `ok: 0 readings`, and reports a half-written end.
+- Older log bytes in a torn record, or a zeroed body before a later record, get the log refused.
+  Salvage gave back the other readings.
