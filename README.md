@@ -98,28 +98,30 @@ offset that it was written at, and the body's checksum then has to agree. It tri
 
 About crashes, on the disk that src/crash.stet describes. There a power cut keeps the bytes that
 haven't changed since the last sync. It may cut short, zero or garble all the rest.
-- Each write and cut of an `add` keeps the log in a safe state, from any safe state that an earlier
-  kill or power cut left. A new log is safe, and so is one after a sync or a crash.
-- If what a crash leaves of a safe log opens, it has every earlier reading, intact and in order, and
-  at most one more.
-- It does open, with just those readings and perhaps the new one, unless the spoiled bytes happen to
-  match the checksum, spell a reading's start or end, or garble a new log's signature. Zeros can only
-  do the first of those, and a kill none.
+- At each step of an `add`, a crash can spoil only the record that's being written or trimmed, or a
+  new log's signature. That holds even while it's recovering from an earlier crash.
+- If the log opens after that crash, it has every earlier reading, intact and in order, and at most
+  one more.
+- After a kill it does open, with just those readings and perhaps the new one. It does after a power
+  cut too, unless the spoiled bytes happen to match the checksum, or garbage spells a reading's start
+  or end or lands on a new log's signature.
 - `add` prints `synced reading N` only once its record is synced. That reading is then the Nth of any
   log that opens and still begins with those bytes, and `list` prints the Nth reading on line N.
 
-About opening any file, by `add`, `list`, `check` or `export`:
+About opening any file, by `add`, `list`, `check` or `export`. Here "half-written" means that a record
+looks that way. A confirmed last reading whose body is damaged later can look the same, and is trimmed.
 - The readings are just those that its whole records hold, in order. None is made up or repeated, and
   a reading decodes to what was encoded.
-- Readings that are followed by nothing, or by a half-written record, are accepted, and the
-  half-written end is just the rest. If a record with a bad checksum follows them, and isn't
-  half-written, the file is refused at that record's first byte. A file without the signature is
-  refused at byte 0, unless it's a torn one.
+- A log is accepted if its readings are followed by nothing, or by a half-written record. Only that
+  record counts as its half-written end.
+- If they're followed by any other record with a bad checksum, it's refused where that record starts.
+- A file without the signature is refused at byte 0, unless it's empty or has just a half-written one.
 - A length that's changed to any other value, under its old checksum, is damage, provided that a byte
   follows the header. So is any one changed byte in a record before the last.
-- A record with an intact header and more bytes than its length is never taken for an unfinished one.
-  Nor is one with bytes missing, if its body has a reading's start or end anywhere but where its own
-  belongs. That's refused at the record, unless its checksum still matches.
+- A record is never taken for half-written if its header is intact and the file goes on past the end
+  that the header gives.
+- A record that has lost bytes is refused, if its header is intact and its body now has a reading's
+  start or end in the wrong place. The exception is a checksum that matches by chance.
 - A file that's refused is never cut or written. A trim never reaches into a whole record, and never
   begins before a warning is given.
 - `list` and `check` can't write, and succeed only if the file was accepted. Once its command line is
@@ -133,17 +135,21 @@ About salvaging any file:
   that there's no such record, and nothing is created then.
 - A byte is in a `skipped` stretch just if it's in neither a copied record nor the signature. If no
   place is reported, NEW is an exact copy of the file, and `check` accepts both.
-- Its only write is one `io.save_new` of NEW. It prints nothing unless that succeeded, and then prints
-  each place that it found, and the number of readings in NEW.
+- It writes only NEW, in one save. It prints no report unless that succeeded, and then prints each
+  place that it found, and the number of readings in NEW.
 
 About exporting any log:
 - Without OUT, it writes no file, and prints just the header and then each reading's row, in order. The
   header has each name once, in the order in which they first appear. A row has each of its reading's
   values, unchanged and under its own name, and its other values' cells are empty. A cell is quoted
   just if it has a comma or a quote. If the log is refused, no line of the table is printed.
-- With OUT, its only write is one `io.save_with` of OUT. That comes after the log was accepted, and
-  after the checks that OUT isn't a log have passed. It prints nothing unless the save succeeded, and
-  then just the number of readings. What it passes to the save, and those checks, are only tested.
+- With OUT, it writes only OUT, in one save, and only once the log was accepted and OUT was checked.
+  It reports the number of readings only if that save succeeded. That OUT then holds the right table
+  is only tested, and so is that the check recognizes a log at OUT.
+
+The proofs begin once the command line has been read. So it's only tested that a reading has the tank,
+time and values that you typed. They say what a command has done if it succeeds, and it's only tested
+that it succeeds whenever it should.
 
 The proofs stop at the calls of `io.Appender`, `io.save_new` and `io.save_with`, which are trusted to do
 as the model and the library say. They don't cover a write or a sync that fails, the file's name in its
