@@ -53,3 +53,55 @@ The owner has settled these already, and they behave as described:
   to 291 of three 97-byte records, `check` says `ok: 0 readings`, and reports a half-written end.
 - Older log bytes in a torn record, or a zeroed body before a later record, get the log refused.
   Salvage gave back the other readings.
+
+## 2027-01-06, at a219138
+
+A second look, where the review above didn't go. One bug, in README.md's rescue, and none in the
+program itself. The code hasn't changed since that review, so its bug is still open.
+
+### Tried, on the built program
+- README.md's own commands as written, including the release build and both forms of the rescue.
+- Every Unicode character in a tank's name and a value's name, through `list`, `export` and `salvage`.
+  600 random times with offsets, against Python. Repeated options, `--`, and names like `help` or `-5`.
+- A log past 4 GiB with a record at exactly that offset: added to, torn, damaged, salvaged, exported.
+- 2,400 runs with writes cut off by a file size limit, at each byte. Also too few file descriptors.
+- 500 races of three salvages, one of them killed, and an `add`, all to one NEW. 150 new logs with
+  12 adds, 5 kills and 3 lists at once. Adds among 8 busy readers, and signals while one waits.
+- Read-only files and folders, a folder that can't be listed, and someone else's OUT. That was as root
+  without its capabilities, so that permissions applied.
+- Links planted at the hidden file's name, `..` through a link, dangling links, and a deleted folder.
+- Slow pipes as FILE, a stalled pipe and a terminal as the output, and output sent onto the log.
+- Salvaging a tar of two logs, a log joined to itself, and one with an editor's mark and line feed.
+
+Not tried: a real power cut, a FAT disk, or a user other than root.
+
+### Bugs
+1. **README.md's rescue for a disk without hard links destroys the damaged log, if there's already a
+   damaged.log and you decline to overwrite it.** That's a second rescue on a memory stick, say.
+   - Input: tanks.log has three readings, with pH 8.1, 8.2 and 8.3, and byte 110 is changed to `X`.
+     There's a damaged.log from before. With `mv -i` in place of `ln`, as README.md says:
+
+         tanklog tanks.log salvage new.log
+         mv -i tanks.log damaged.log && mv new.log tanks.log
+         mv: overwrite 'damaged.log'? n
+
+   - Right: it stops, as the form with `ln` does, and both files stay. The rescue is there to "keep the
+     damaged file", in which README.md says to look for the skipped readings.
+   - Seen, with GNU coreutils 9.1: it exited with 0, and new.log replaced tanks.log. The damaged file
+     was gone, and with it the only copy of the 8.2 reading, whose JSON was whole. Answering `y`
+     destroys the earlier damaged.log instead. Other versions of `mv` weren't tried.
+
+### Known gaps that could hurt, for the owner to decide
+1. **A trim goes ahead when its warning can't be written.** With a digit changed in a confirmed last
+   reading, `add` with standard error on a full disk (`2>/dev/full`) or closed cut that reading off,
+   printed `synced reading 3` and exited with 0. Such a trim was settled as coming with a warning.
+2. **A `skipped` line can hide a far larger loss.** With 40,960 bytes cut from byte 4,096 of a log of
+   1,000 readings, salvage's only place was `skipped 71 bytes at byte 4082, after 42 readings`. That
+   reads like one lost reading, and 423 were. It's what the salvage ticket asked for.
+
+No document names these:
+- If tanks.log is a link, the rescue replaces the link. Later readings then no longer reach the folder
+  that it led to, which may be the one that's backed up, and the log there stays damaged.
+- Salvage doesn't carry over the log's permissions, so a rescue turned mode 600 into 644.
+- README.md's figures for a million readings fit one value each. With five each, the log took 220 MB,
+  and `add` took 1.3 seconds and 900 MB of memory.
