@@ -620,6 +620,42 @@ test "export never replaces another log, as when FILE and OUT are swapped" with 
   })
 }
 
+test "export never replaces a log whose start is damaged" with scenarios {
+  with_tool(() => {
+    whole = four_readings()
+    write_file("chart.csv", each(List<u8>(), whole))
+    for (damaged, skipped, salvaged) in [
+      (concat(["X", whole[1..]]), 8, "4 readings"),
+      (List.filled(512, u8(0)) + whole[512..], 550, "1 reading"),
+      (copy whole[20..], 90, "3 readings"),
+      (copy whole[520..], 30, "1 reading"),
+      (concat(["abc", whole]), 11, "4 readings"),
+      (concat(["time,tank\n", whole[10..]]), 110, "3 readings"),
+    ] {
+      write_file("log", damaged)
+      expect run_command("chart.csv export log") == refusal_to_replace("log")
+      expect log_bytes() == damaged
+      expect run_command("log salvage new{skipped}") == CommandResult {
+        stdout: "skipped {skipped} bytes at byte 0, after 0 readings\nsalvaged {salvaged}\n",
+      }
+    }
+  })
+}
+
+test "a signature makes OUT a log, but a text that only quotes one doesn't" with scenarios {
+  with_tool(() => {
+    write_file("log", four_readings())
+    write_file("old.log", four_readings()[..40])
+    expect run_command("log export old.log") == refusal_to_replace("old.log")
+
+    notes = "My log starts with TANKLOG1, and a reading looks like this:\n"
+      + `{"tank":"reef","time":"2027-01-04T08:08:00Z","values":[{"name":"pH","number":"8.2"}]}`
+    write_file("notes.txt", "{notes}\n")
+    expect run_command("log export notes.txt") == CommandResult { stdout: "exported 4 readings\n" }
+    expect read_file("notes.txt") == four_rows
+  })
+}
+
 test "export asks for a leftover to be renamed first, unless it only prints" with scenarios {
   with_tool(() => {
     name = ".new.2138d5192571b731.saving~"
