@@ -678,6 +678,29 @@ test "a power cut or a failed call at any step of an export leaves the old table
     or (io.read("out") == "old".bytes and not is_confirmed)
 }
 
+test "after any damage, export replaces OUT just if it has no signature and nothing to salvage" (
+  harms: Harms,
+  from: Spot,
+  to: Spot,
+) {
+  var written = List<Written>()
+  sound = write_log([sample(1), sample(2, 200), sample(3)], edit written)
+  var file = copy sound
+  for harm in harms { file = harm.done_to(file, sound, written) }
+  (start, end) = span(from, to, file, written)
+  io.save("log", "")
+  for left in [file[..], file[start..], file[start..end]] {
+    io.save("out", left)
+    if left.starts_with("TANKLOG1") or not salvage_model(left, written).0.is_empty() {
+      expect export("log", "out") fails WouldReplaceLog { name: "out" }
+      expect io.read("out") == left
+    } else {
+      _ = export("log", "out")
+      expect io.read_text("out") == "time,tank\n"
+    }
+  }
+}
+
 test "no failed call lets an export replace a log" {
   add(sample(1))
   before = log_bytes()
