@@ -1,10 +1,7 @@
 # Notes
 
 ## Open questions about the spec
-- **Should `export` replace an OUT that's a tank log?** The ticket says to replace any file, but that
-  would destroy synced readings, against rule 1. One slip would do it, such as
-  `tanklog chart.csv export tanks.log` while chart.csv is blank. So here it refuses FILE itself and any
-  other log, and replaces everything else.
+None.
 
 ## Rules that must always hold
 1. A reading that I was told is synced comes back intact and in order, whenever the crash came.
@@ -21,6 +18,7 @@
 10. Every value is in an exported table exactly as I typed it, in its reading's row and under its own
     name.
 11. If an export fails or is killed, OUT is either as it was or the complete new table.
+12. Export never destroys a reading that salvage could rescue.
 
 The owner has settled that rules 1 to 3 stop at the limits in README.md, such as a disk that fails to
 save. And in spite of rule 8, a killed command's own hidden leftover may be removed by the next one
@@ -49,7 +47,6 @@ that writes the same file.
 - If FILE starts with a record, and not the signature, salvage reports bytes missing at byte 0.
 - Salvage, and export to an OUT, refuse a FILE that's named like a killed command's leftover, with exit
   code 3, since writing NEW or OUT could remove it. Rename it first.
-- Export takes OUT for a log if it's FILE under any name or link, or starts with the signature. It
-  refuses that with exit code 3, and also a file that it may not read, since it can't tell.
+- Export refuses an OUT that it may not read, with exit code 3, since it can't tell if that's a log.
 - If OUT is a link, export replaces the file that it leads to. It refuses a pipe, a terminal, and a
   file or folder that it may not write, with exit code 3.

@@ -45,6 +45,8 @@ then takes under a second and 300 MB. Salvaging them, or 100 MB of junk, takes a
 - With OUT, the table replaces any file of that name without asking, except a tank log. If the export
   fails or is killed, OUT is as it was or complete. A kill can leave a hidden file beside it, which the
   next export to that OUT removes.
+- OUT counts as a log if it's FILE under any name, if it starts with a log's signature, or if salvage
+  would find a reading anywhere in it.
 - The time that it takes grows with rows times columns. A million readings take under a second if they
   have one name, and 5 seconds if they have a thousand different ones, which makes a table of 1 GB.
 
@@ -211,6 +213,9 @@ Salvage has these limits too:
   that's created at the same instant.
 
 And so does export:
-- It knows another log at OUT by its signature, and looks before it writes. So it would replace a log
-  whose signature is ruined, or one that another command creates at OUT during the export.
+- It replaces a log that has lost its signature and has no intact record, even if you could still read
+  some of its JSON by hand. The same goes for a compressed log.
+- If OUT has JSON that's laid out like a reading's, export searches it as salvage does: in memory, and
+  very slowly if it has over 150 MB of unbroken text. An exported table never needs that search.
+- It looks before it writes, so it would replace a log that another command creates at OUT meanwhile.
 - On a disk with no journal, such as FAT, a power cut can lose both the old OUT and the new one.

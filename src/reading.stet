@@ -44,6 +44,32 @@ pub spec fn looks_like_json(payload: [u8]) -> Bool {
   has_braces(payload) and every byte in payload { byte >= 9 }
 }
 
+// Watches a file, a piece at a time, for the start of a reading's values. Whitespace aside, every
+// payload that `decode` accepts has `":[{"` there, and then the `n` of "name" or an escape for it.
+// No table has that, since CSV doubles the quotes in a name.
+pub type Lookout { last_six: u64 = 0, pub readonly has_seen_values: Bool = false }
+
+const values_start = packed(`":[{"n`)
+const escaped_values_start = packed(`":[{"\`)
+
+pub fn Lookout.new() -> Lookout { Lookout {} }
+
+pub fn Lookout.read(edit self, piece: [u8]) {
+  for byte in piece {
+    if byte <= ' ' { continue }
+    @last_six = shift_in(@last_six, byte)
+    if @last_six == values_start or @last_six == escaped_values_start { @has_seen_values = true }
+  }
+}
+
+fn packed(bytes: [u8]) -> u64 {
+  var last_six: u64 = 0
+  for byte in bytes { last_six = shift_in(last_six, byte) }
+  last_six
+}
+
+fn shift_in(last_six: u64, byte: u8) -> u64 { ((last_six <<% 8) | u64(byte)) & 0xffff_ffff_ffff }
+
 // A payload starts with `opening`, and ends with a digit and `closing`. These are its edges. JSON
 // escapes the quotes in a name, so neither can appear anywhere else in it.
 const opening: [u8] = `{"tank":"`.bytes

@@ -145,7 +145,7 @@ pub fn export(path: Path, out: Path) -> Contents {
       and is_durable
       and read(path) returned _
       and io.is_same_file(path, out) returned false
-      and has_signature(out) returned false
+      and is_log(out) returned false
   }
 
   claim if succeeds {
@@ -155,9 +155,7 @@ pub fn export(path: Path, out: Path) -> Contents {
   contents = read(path)
 
   // The save mustn't destroy readings, by replacing a log or by clearing one away as a leftover.
-  if io.is_same_file(path, out) or has_signature(out) {
-    fail WouldReplaceLog { name: out.display() }
-  }
+  if io.is_same_file(path, out) or is_log(out) { fail WouldReplaceLog { name: out.display() } }
 
   if is_leftover(path) { fail Leftover {} }
 
@@ -171,10 +169,21 @@ pub fn export(path: Path, out: Path) -> Contents {
   contents
 }
 
-fn has_signature(path: Path) -> Bool {
+// Whether the file starts with the signature, or has a reading that salvage would find.
+fn is_log(path: Path) -> Bool {
   // Reading a pipe or a terminal could wait forever.
-  io.stat(path)?.kind == :file
-    and io.open(path).read_exact(0, layout.signature.size) == layout.signature
+  if io.stat(path)?.kind != :file { return false }
+
+  file = io.open(path)
+  file.read_exact(0, layout.signature.size) == layout.signature
+    or (may_hold_reading(file) and not intact.find(file.read_all()).is_empty())
+}
+
+// This spares a table salvage's search, which needs it all in memory and can be slow on long text.
+fn may_hold_reading(file: io.File) -> Bool {
+  var lookout = reading.Lookout.new()
+  file.read_with(piece => lookout.read(piece))
+  lookout.has_seen_values
 }
 
 fn is_leftover(path: Path) -> Bool {

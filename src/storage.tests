@@ -701,6 +701,62 @@ test "after any damage, export replaces OUT just if it has no signature and noth
   }
 }
 
+// Checks that export takes a lone record of this payload for a log just if salvage copies it.
+fn expect_export_agrees_with_salvage(payload: record.Payload, junk_size: Size = 1) {
+  io.save("log", "")
+  io.save("out", concat([
+    "x".repeat(junk_size),
+    record.header(8, payload),
+    record.body(8, payload),
+  ]))
+  io.remove("new")
+  is_salvaged = { salvage("out", "new").count == 1 } catch NothingToSalvage(_) { false }
+  is_replaced = export("log", "out").readings.is_empty() catch WouldReplaceLog(_) { false }
+  expect is_replaced != is_salvaged
+}
+
+test "export knows a reading at OUT however its JSON is spelled" {
+  plain = sample(1).encode()
+  for at, byte in plain {
+    for spelling in [
+      concat([" \t\r\n", [byte]]),
+      concat(["\u{feff}", [byte]]),
+      concat([`\u`, byte.hex(4)]),
+      [],
+    ] {
+      expect_export_agrees_with_salvage(plain[..at] + spelling + plain[at + 1..])
+    }
+  }
+
+  for values in [
+    `[{"number":"7","name":"pH"}]`,
+    `{"name":"pH","number":"7"}`,
+    `[["pH","7"]]`,
+    `[]`,
+  ] {
+    expect_export_agrees_with_salvage(concat([
+      `{"values":`,
+      values,
+      `,"time":"2027-01-06T08:30:00Z","tank":"reef"}`,
+    ]))
+  }
+}
+
+test "export knows a reading at OUT that lies across two reads" {
+  edge = each(1 << 13, 1 << 16, 1 << 18)
+  for junk_size in edge - 100..edge {
+    expect_export_agrees_with_salvage(sample(1).encode(), junk_size)
+  }
+}
+
+test "a table isn't searched, even if its names look like readings" {
+  inner = sample(1).encode().into_text() else panic("JSON is text")
+  name: Text = each(inner, `":[{`, `:[{"n`, `{reef}`)
+  add(Reading { ..sample(2), tank: name, values: [reading.Value { name, number: "7" }] })
+  _ = export("log", "out")
+  expect not may_hold_reading(io.open("out"))
+}
+
 test "no failed call lets an export replace a log" {
   add(sample(1))
   before = log_bytes()

@@ -12,7 +12,8 @@ log, out = Path("log"), Path("chart.csv")
 
 
 def run(*arguments):
-    return subprocess.run([os.environ["PROGRAM"], log, *arguments], capture_output=True, text=True)
+    command = [os.environ["PROGRAM"], log, *arguments]
+    return subprocess.run(command, capture_output=True, text=True, timeout=60)
 
 
 def record(at, number):
@@ -54,6 +55,14 @@ table = "time,tank,pH\n" + "".join(f"{TIME},reef,7.{n}\n" for n in range(COUNT +
 assert run("export").stdout == table
 assert run("export", out).stdout == f"exported {COUNT + 1} readings\n"
 assert out.read_text() == table
+
+# A table is replaced in seconds, even one so long and full of braces that salvage would take hours.
+out.write_text("time,tank,pH\n" + f"{TIME},{'{reef}' * 35},7\n" * COUNT)
+assert run("export", out).returncode == 0 and out.read_text() == table
+
+# One reading at its far end makes it a log.
+out.write_bytes(table.encode() + last)
+assert run("export", out).returncode == 3 and out.read_bytes() == table.encode() + last
 
 # An export is killed once it has written a part of the new table. The next clears that away.
 out.write_text("old")
