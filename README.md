@@ -59,9 +59,11 @@ then takes under a second and 300 MB. Salvaging them, or 100 MB of junk, takes a
 
 To carry on under the old name, and keep the damaged file as damaged.log, add nothing until you've run:
 
-    $ ln tanks.log damaged.log && mv new.log tanks.log
+    $ test -f new.log && test ! -e damaged.log && test ! -L damaged.log && mv tanks.log damaged.log && mv new.log tanks.log
 
-That stops if there's already a damaged.log. On a disk without hard links, use `mv -i` in place of `ln`.
+That needs no hard links. If there's already a damaged.log, or no new.log, it fails without asking or
+printing anything, and every file stays as it was. If it's interrupted and tanks.log is missing, finish
+with its last `mv`.
 
 - A record is copied if it holds a reading and all its bytes are together, just as they were written,
   even if they have moved. Nothing is repaired or guessed. A sound log is copied exactly.

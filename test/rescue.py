@@ -8,8 +8,6 @@ from pathlib import Path
 
 readme = (Path(__file__).parent.parent / "README.md").read_text(encoding="utf-8")
 [rescue] = re.findall(r"^    \$ (.*damaged\.log.*)$", readme, re.MULTILINE)
-for new, old in re.findall(r"use `(.*?)` in place of `(.*?)`", readme):
-    rescue = rescue.replace(old, new)
 
 NO_HARD_LINKS = "ln() { return 1; }; link() { return 1; }; "
 OBSTACLES = {

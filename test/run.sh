@@ -50,10 +50,10 @@ if [ -d /proc/self/fd ]; then
   cmp torn piped
 fi
 
-# README.md's rescue.
+# A salvaged log carries on under the old name. rescue.py tries README.md's way to put it there.
 expect_exit 0 log salvage new.log
 printf 'skipped %s bytes at byte 8, after 0 readings\nsalvaged 1 reading\n' $((second_at - 8)) | diff - out
-ln log damaged.log && mv new.log log
+mv log damaged.log && mv new.log log
 expect_exit 0 log add pond pH=7
 expect_text out 'synced reading 2'
 cmp damaged.log damaged
