@@ -61,6 +61,16 @@ test "list and check report a half-written end, and add trims it" with scenarios
   })
 }
 
+test "an add that can warn trims a confirmed last reading with a changed digit" with scenarios {
+  with_tool(() => {
+    write_file("log", four_readings().replace(`"8.2"}]}`, `"8.3"}]}`))
+    expect run_command("log add reef pH=7 --time 2027-01-05T08:00:00Z") == CommandResult {
+      stdout: "synced reading 4\n",
+      stderr: "tanklog: trimming a half-written end of 97 bytes at byte 550\n",
+    }
+  })
+}
+
 test "an add that cuts off a decayed last reading says so, even if it then fails" with scenarios {
   with_tool(() => {
     add_both()

@@ -37,6 +37,16 @@ if [ -c /dev/full ]; then
   expect_text out 'ok: 3 readings'
 fi
 
+# A decayed last reading stays if the warning of its trim can't be written.
+if [ -c /dev/full ]; then
+  LC_ALL=C sed 's/"7"/"6"/' log > decayed
+  cp decayed before
+  code=0
+  "$PROGRAM" decayed add reef pH=7 > out 2> /dev/full || code=$?
+  [ "$code" = 3 ] && [ ! -s out ] || { echo "lost warning: exit code $code: $(cat out)"; exit 1; }
+  cmp decayed before
+fi
+
 # The first record's length is made to reach far past the end of the file.
 printf '\177' | dd of=log bs=1 seek=11 conv=notrunc 2> /dev/null
 cp log damaged
