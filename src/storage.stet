@@ -247,10 +247,16 @@ pub fn open(path: Path) -> Writer {
     }
   }
 
-  // Nothing is cut off without a warning first, but for a signature that's written again.
+  // Nothing is cut off until its warning has been written, but for a signature that's written
+  // again.
   claim before io.Appender.cut_to(_, _) {
-    Log.line returned _
-      or any io.File.read_all(_, _) returned bytes { bytes.is_empty() or bytes == layout.signature }
+    any io.File.read_all(_, _) returned bytes {
+      bytes.is_empty()
+        or bytes == layout.signature
+        or (parse(bytes) returns contents
+          and contents.torn_end is some(torn)
+          and has_written_warning(torn))
+    }
   }
 
   claim if succeeds {
@@ -382,6 +388,10 @@ spec fn has_warned(torn_end: TornEnd?) -> Bool {
   } else {
     warn_of_trim never called
   }
+}
+
+spec fn has_written_warning(torn: TornEnd) -> Bool {
+  Stderr.write("tanklog: trimming {torn.describe()}\n".bytes) returned :done
 }
 
 spec fn has_synced_writes() -> Bool {
