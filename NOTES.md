@@ -19,6 +19,7 @@ None.
     name.
 11. If an export fails or is killed, OUT is either as it was or the complete new table.
 12. Export never destroys a reading that salvage could rescue.
+13. No byte is trimmed until its warning has been written. This outranks rule 2.
 
 The owner has settled that rules 1 to 3 stop at the limits in README.md, such as a disk that fails to
 save. And in spite of rule 8, a killed command's own hidden leftover may be removed by the next one

@@ -15,6 +15,8 @@ Build it with `stet release -o out/tanklog`, and then:
 - `add` creates the log if it's missing, warns of a half-written end and then trims it, and prints
   `synced` once the reading is on the disk. Without `--time`, the time is now. If it ends without
   printing `synced`, the reading may or may not be there, so look before you add it again.
+- If that warning can't be written, `add` changes no byte, prints nothing and exits with 3. A closed
+  standard error (`2>&-`) counts as a failed write. A warning that's sent to /dev/null counts as written.
 - `list` and `check` never change the file. They report a half-written end, and still succeed.
 - `salvage NEW` copies the intact readings of a damaged log to a new one, as below.
 - `export [OUT]` gives the readings as a table for a spreadsheet, as below.
@@ -127,7 +129,8 @@ looks that way. A confirmed last reading whose body is damaged later can look th
 - A record that has lost bytes is refused, if its header is intact and its body now has a reading's
   start or end in the wrong place. The exception is a checksum that matches by chance.
 - A file that's refused is never cut or written. A trim never reaches into a whole record, and never
-  begins before a warning is given.
+  begins until its warning has been written to standard error. If that write fails, so does `add`, and
+  the file isn't cut or written.
 - `list` and `check` can't write, and succeed only if the file was accepted. Once its command line is
   accepted, a command exits with 0 only if it did its work.
 

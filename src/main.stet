@@ -249,6 +249,7 @@ fn main() -> u8 {
         report(3, "{options.file.text()} was left by a save that didn't finish. Rename it first.")
       storage.WouldReplaceLog(log) =>
         report(3, "{log.name} is a tank log, so export won't replace it. Nothing was changed.")
+      storage.CannotWarn(_) => 3  // There's nowhere to say why.
       BadReading(bad) => report(2, bad.message)
       storage.TooLarge(_) => report(2, "a reading has to take less than 4 GiB")
       io.Error(failure) => report(3, "{failure}")

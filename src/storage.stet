@@ -8,7 +8,7 @@ import ./crash
 import ./faults { Fault }
 import ./intact
 import ./layout
-import ./messages { counted, warn }
+import ./messages { counted, try_to_warn }
 import ./reading { Reading }
 import ./record
 import ./sheet
@@ -18,6 +18,9 @@ pub data Refused { at: Size, reason: Text }
 
 // The reading takes more bytes than a record's length can count.
 pub data TooLarge {}
+
+// The warning of a trim couldn't be written, so nothing was trimmed.
+pub data CannotWarn {}
 
 // The file has no intact record.
 pub data NothingToSalvage {}
@@ -202,7 +205,7 @@ fn read_between_appends(path: Path) -> List<u8> {
 }
 
 // Opens a log for appending, and creates it if it's missing. Nothing is written until the whole
-// file has been checked. A half-written end is trimmed, with a warning.
+// file has been checked. A half-written end is trimmed, once a warning has been written.
 pub fn open(path: Path) -> Writer {
   claim never uses files except [
     files.read,
@@ -222,7 +225,9 @@ pub fn open(path: Path) -> Writer {
   claim every io.File.read_all(file, _) returned bytes {
     file.name == path.display()
       and if parse(bytes) returns contents {
-        fails io.Error(_) or (succeeds and result.count == contents.readings.size)
+        fails io.Error(_)
+          or fails CannotWarn(_)
+          or (succeeds and result.count == contents.readings.size)
       } else {
         fails Refused(refusal) and parse(bytes) fails refusal
       }
@@ -230,8 +235,9 @@ pub fn open(path: Path) -> Writer {
 
   claim if not fails io.Error(_) { io.File.read_all returned _ }
 
-  // A file that's refused keeps every byte.
-  claim if fails Refused(_) {
+  // A file keeps every byte if it's refused, or if the warning can't be written.
+  claim (fails CannotWarn(_)) == (Stderr.write returned :failed(_))
+  claim if fails Refused(_) or fails CannotWarn(_) {
     io.Appender.cut_to never called
       and io.Appender.add never called
       and io.Appender.sync never called
@@ -411,7 +417,9 @@ spec fn may_be(disk: crash.Disk, log: io.Appender) -> Bool {
     and (not is_synced() or disk == crash.synced(disk.bytes))
 }
 
-fn warn_of_trim(torn: TornEnd) { warn("trimming {torn.describe()}") }
+fn warn_of_trim(torn: TornEnd) {
+  if not try_to_warn("trimming {torn.describe()}") { fail CannotWarn {} }
+}
 
 // Starts a log that has at most its signature. Even a whole one is written again, since the disk
 // may have failed to save it. It would still read back, but a restart would lose it, and with it

@@ -1,8 +1,9 @@
 import file_details
 import system { FakeDisk }
 import time
+import unix { FakeStderr }
 
-with Fs, Disk, FileInfo, FileControl = FakeDisk.new()
+with Fs, Disk, FileInfo, FileControl = FakeDisk.new(), Stderr = FakeStderr.new()
 
 // Later readings have earlier times, since the log's order mustn't depend on those.
 fn sample(number: Size, name_size: Size = 4) -> Reading {
@@ -36,11 +37,27 @@ test "a last record that's cut anywhere is trimmed, and appending goes on" {
     expect log_bytes() == whole[..size]
 
     expect open("log").count == 1
-    expect Log.line.calls.size == size - before.size
-    expect Log.line.calls.last()?.args.s.text() == "tanklog: trimming {torn.describe()}"
+    expect Stderr.write.calls.size == size - before.size
+    expect Stderr.write.calls.last()?.args.bytes == "tanklog: trimming {torn.describe()}\n".bytes
     expect log_bytes() == before
     add(sample(3))
     expect read("log") == Contents { readings: [sample(1), sample(3)], torn_end: none }
+  }
+}
+
+test "wherever a log is cut, no byte changes until a warning can be written" {
+  offsets = add_with_name_sizes([1, 1])
+  whole = log_bytes()
+  for size in 0..=whole.size {
+    io.save("log", whole[..size])
+    Stderr.fails = true
+    if size > 0 and not offsets.has(size) {
+      expect add(sample(3)) fails CannotWarn {}
+      expect log_bytes() == whole[..size]
+      Stderr.fails = false
+    }
+
+    expect open("log").append(sample(3)).count == 1 + offsets[1..].count(end => end <= size)
   }
 }
 

@@ -37,15 +37,22 @@ if [ -c /dev/full ]; then
   expect_text out 'ok: 3 readings'
 fi
 
-# A decayed last reading stays if the warning of its trim can't be written.
-if [ -c /dev/full ]; then
-  LC_ALL=C sed 's/"7"/"6"/' log > decayed
-  cp decayed before
+# A decayed last reading stays if standard error is closed or full, but not if it's thrown away.
+expect_no_trim() {
   code=0
-  "$PROGRAM" decayed add reef pH=7 > out 2> /dev/full || code=$?
+  "$PROGRAM" decayed add reef pH=7 > out || code=$?
   [ "$code" = 3 ] && [ ! -s out ] || { echo "lost warning: exit code $code: $(cat out)"; exit 1; }
   cmp decayed before
-fi
+}
+
+LC_ALL=C sed 's/"7"/"6"/' log > decayed
+cp decayed before
+expect_no_trim 2>&-
+if [ -c /dev/full ]; then expect_no_trim 2> /dev/full; fi
+"$PROGRAM" decayed add reef pH=7 > out 2> /dev/null
+expect_text out 'synced reading 2'
+"$PROGRAM" decayed add reef pH=7 > out 2>&-
+expect_text out 'synced reading 3'
 
 # The first record's length is made to reach far past the end of the file.
 printf '\177' | dd of=log bs=1 seek=11 conv=notrunc 2> /dev/null
