@@ -5,6 +5,7 @@ import server/scenarios {
   CommandResult, check_all_or_nothing, check_concurrent, main_host, power_loss, read_file,
   read_file_bytes, run_command, start_command, write_file,
 }
+import sim
 
 const add_reef = "log add reef pH=8.20 KH=9 --time 2027-01-06T08:30:00Z"
 const reef_line = "2027-01-06T08:30:00Z\treef\tpH=8.20 KH=9\n"
@@ -704,5 +705,34 @@ test "an export and another command at once act as if one ran after the other" w
     export = "log export chart.csv"
     (first, second) = each((export, add_reef), (add_reef, export), (export, export))
     check_concurrent(first, second)
+  })
+}
+
+// This is more than an export of a small log makes.
+const max_operations = 150
+
+test "a reading that's confirmed at OUT during an export stays" with scenarios {
+  set_time_limit(120s)
+  with_tool(() => {
+    write_file("log", four_readings())
+    if each(false, true) { write_file("out", "") }
+    operation = each(1..=max_operations)
+    (exported, paused) = sim.pause_at_file_operation(
+      operation,
+      1s,
+      () => run_command("log export out"),
+      _ => run_command("out add reef pH=7"),
+    )
+
+    if operation == max_operations { expect paused is none }
+    added = paused else return
+    if added.stdout == "synced reading 1\n" {
+      expect exported == refusal_to_replace("out")
+      expect run_command("out check") == CommandResult { stdout: "ok: 1 reading\n" }
+    } else {
+      expect added.exit_code == 1 and added.stdout == ""
+      expect exported == CommandResult { stdout: "exported 4 readings\n" }
+      expect read_file("out") == four_rows
+    }
   })
 }
