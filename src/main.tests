@@ -736,3 +736,16 @@ test "a reading that's confirmed at OUT during an export stays" with scenarios {
     }
   })
 }
+
+test "an export and any command that writes OUT act as if one ran after the other" with scenarios {
+  set_time_limit(120s)
+  with_tool(() => {
+    write_file("log", four_readings())
+    write_file("short", four_readings()[..110])
+    if each(false, true) { write_file("out", each("", "TANK", old_table).bytes) }
+    other =
+      each("log salvage out", "out add reef pH=7 --time 2027-01-06T08:30:00Z", "short export out")
+    (first, second) = each(("log export out", other), (other, "log export out"))
+    check_concurrent(first, second)
+  })
+}
