@@ -1,8 +1,10 @@
 #!/usr/bin/env python3
 """Runs each command on a log of a million readings, which is written without the program."""
 import os
+import signal
 import struct
 import subprocess
+import time
 import zlib
 from pathlib import Path
 
@@ -27,6 +29,14 @@ def has_partial_table():
         return any(hidden.stat().st_size > 0 for hidden in Path().glob(f".{out}.*"))
     except FileNotFoundError:
         return False  # It has just been renamed.
+
+
+def start_export():
+    """Returns once some export has written a part of its table."""
+    export = subprocess.Popen([os.environ["PROGRAM"], log, "export", out], stdout=subprocess.DEVNULL)
+    while export.poll() is None and not has_partial_table():
+        pass
+    return export
 
 
 def expect_refused(damaged, at):
@@ -66,13 +76,24 @@ assert run("export", out).returncode == 3 and out.read_bytes() == table.encode()
 
 # An export is killed once it has written a part of the new table. The next clears that away.
 out.write_text("old")
-export = subprocess.Popen([os.environ["PROGRAM"], log, "export", out], stdout=subprocess.DEVNULL)
-while export.poll() is None and not has_partial_table():
-    pass
+export = start_export()
 export.kill()
 export.wait()
 assert out.read_text() in ("old", table)
 assert run("export", out).returncode == 0 and not has_partial_table()
+
+# So it does if that one overlapped another, which still finishes.
+first = start_export()
+first.send_signal(signal.SIGSTOP)
+second = start_export()
+deadline = time.monotonic() + 3
+while len(list(Path().glob(".*"))) < 2 and time.monotonic() < deadline:
+    time.sleep(0.001)
+second.kill()
+second.wait()
+first.send_signal(signal.SIGCONT)
+assert first.wait() == 0 and out.read_text() == table
+assert run("export", out).returncode == 0 and list(Path().glob(".*")) == []
 
 # The middle record is given the length that would make it end just where the file does.
 struct.pack_into("<I", data, middle, len(data) - middle - 12)
