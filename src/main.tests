@@ -749,3 +749,31 @@ test "an export and any command that writes OUT act as if one ran after the othe
     check_concurrent(first, second)
   })
 }
+
+test "wherever an export is killed beside another, the next removes just what it left"
+    with scenarios {
+  set_time_limit(120s)
+  with_tool(() => {
+    others: List<Text> = [".new.2138d5192571b731.saving~", ".out.mine.saving~", "log"]
+    for name in others { write_file(name, four_readings()) }
+    if each(false, true) { write_file("out", old_table) }
+    lifetime = 4ms * each(0..8)
+    kills_first = each(false, true)
+    (first, paused) = sim.pause_at_file_operation(
+      1 + 2 * each(0..24),
+      1s,
+      () => run_command("log export out"),
+      caller => {
+        second = start_command("log export out")
+        _ = second.wait_for_exit(lifetime)
+        if kills_first { sim.kill(caller) } else { second.signal(:kill) }
+        second.wait_for_exit(1h)
+      },
+    )
+
+    survivor_code = if kills_first and paused is some(code) { code } else { first.exit_code }
+    expect survivor_code == 0 and read_file("out") == four_rows
+    expect run_command("log export out") == CommandResult { stdout: "exported 4 readings\n" }
+    main_host().edit_disk(disk => { expect disk.files.keys().sorted() == others + ["out"] })
+  })
+}
