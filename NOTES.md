@@ -1,7 +1,9 @@
 # Notes
 
 ## Open questions about the spec
-None.
+- **May an export remove what a killed salvage left, if that one's NEW is its OUT?** The hidden file can
+  hold copies of readings, so rule 12 could be read to forbid it. Here it's removed, under the owner's
+  earlier ruling on leftovers below. None of those copies was confirmed, and salvage kept their source.
 
 ## Rules that must always hold
 1. A reading that I was told is synced comes back intact and in order, whenever the crash came.
@@ -17,8 +19,10 @@ None.
    Once I'm told "salvaged", it survives a crash.
 10. Every value is in an exported table exactly as I typed it, in its reading's row and under its own
     name.
-11. If an export fails or is killed, OUT is either as it was or the complete new table.
-12. Export never destroys a reading that salvage could rescue.
+11. If an export fails or is killed, OUT is either as it was or the complete new table. A missing OUT
+    isn't left blank.
+12. Export never destroys a reading that salvage could rescue, or one that `add` or `salvage` confirms
+    while it runs.
 13. No byte is trimmed until its warning has been written. This outranks rule 2.
 
 The owner has settled that rules 1 to 3 stop at the limits in README.md, such as a disk that fails to
@@ -39,7 +43,8 @@ that writes the same file.
   is one of up to 8 bytes that has only parts of the signature and zeros.
 - A record whose checksums are right but that holds no reading is refused, even if it's the last.
 - `list` and `check` fail on a missing file.
-- A command waits, with no time limit, while another is adding to the same log.
+- A command waits, with no time limit, while another is adding to the same log. Exports to one OUT take
+  turns too, and an `add` or a salvage to that name may wait for them.
 - A last record with a sound header and a bad body is trimmed, with a warning, even if it was confirmed
   and then decayed. A bad header with a body after it is refused, even at the end.
 - Salvage copies a record's JSON byte for byte, even if it isn't spelled as `add` would spell it.
@@ -51,3 +56,5 @@ that writes the same file.
 - Export refuses an OUT that it may not read, with exit code 3, since it can't tell if that's a log.
 - If OUT is a link, export replaces the file that it leads to. It refuses a pipe, a terminal, and a
   file or folder that it may not write, with exit code 3.
+- If something that export may not remove has the name of OUT's hidden file, as after another user's
+  export was killed, export names it and exits with 3.

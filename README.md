@@ -49,6 +49,9 @@ then takes under a second and 300 MB. Salvaging them, or 100 MB of junk, takes a
   next export to that OUT removes.
 - OUT counts as a log if it's FILE under any name, if it starts with a log's signature, or if salvage
   would find a reading anywhere in it.
+- If an `add`, a salvage or another export writes OUT at the same time, they act as if one ran after
+  the other, and either may wait. So either the log stays and export exits with 3, or the table is
+  saved and the `add` or salvage fails.
 - The time that it takes grows with rows times columns. A million readings take under a second if they
   have one name, and 5 seconds if they have a thousand different ones, which makes a table of 1 GB.
 
@@ -222,5 +225,5 @@ And so does export:
   some of its JSON by hand. The same goes for a compressed log.
 - If OUT has JSON that's laid out like a reading's, export searches it as salvage does: in memory, and
   very slowly if it has over 150 MB of unbroken text. An exported table never needs that search.
-- It looks before it writes, so it would replace a log that another command creates at OUT meanwhile.
+- It can replace a log that some other program puts at OUT during the export.
 - On a disk with no journal, such as FAT, a power cut can lose both the old OUT and the new one.

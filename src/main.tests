@@ -538,6 +538,14 @@ test "export warns of a half-written end, and leaves it there" with scenarios {
 
 const old_table = "time,tank,pH\n2026-12-30T08:00:00Z,reef,8.1\n"
 
+// The fake disk also keeps a file that lost its name while it was open, under a key that starts
+// with 0.
+fn expect_files(names: [Text]) {
+  main_host().edit_disk(disk => {
+    expect disk.files.keys().filter(key => key[0] != 0).sorted() == names
+  })
+}
+
 test "with OUT, export saves the table there, in place of any old one" with scenarios {
   with_tool(() => {
     write_file("log", four_readings())
@@ -587,9 +595,7 @@ test "if OUT can't be written, export names it and says why" with scenarios {
     }
 
     expect read_file("chart.csv") == old_table
-    main_host().edit_disk(disk => {
-      expect disk.files.keys().sorted() == ["chart.csv", "folder/inside", "log"]
-    })
+    expect_files(["chart.csv", "folder/inside", "log"])
   })
 }
 
@@ -694,7 +700,7 @@ test "whatever fails, OUT is as it was or complete, and lasts once it's reported
 
     // The next export clears away whatever that one left.
     expect run_command("log export chart.csv").exit_code == 0
-    main_host().edit_disk(disk => { expect disk.files.keys().sorted() == ["chart.csv", "log"] })
+    expect_files(["chart.csv", "log"])
   })
 }
 
@@ -774,6 +780,6 @@ test "wherever an export is killed beside another, the next removes just what it
     survivor_code = if kills_first and paused is some(code) { code } else { first.exit_code }
     expect survivor_code == 0 and read_file("out") == four_rows
     expect run_command("log export out") == CommandResult { stdout: "exported 4 readings\n" }
-    main_host().edit_disk(disk => { expect disk.files.keys().sorted() == others + ["out"] })
+    expect_files(others + ["out"])
   })
 }

@@ -9,6 +9,7 @@ import ./faults { Fault }
 import ./intact
 import ./layout
 import ./messages { counted, try_to_warn }
+import ./output
 import ./reading { Reading }
 import ./record
 import ./sheet
@@ -138,17 +139,17 @@ pub fn salvage(path: Path, new_path: Path) -> Salvaged {
 // once it's complete and synced.
 pub fn export(path: Path, out: Path) -> Contents {
   // Its only write is one save of `out`, and it succeeds only if that did.
-  claim never uses files except [files.read, io.File.lock, io.save_with]
-  claim io.save_with.calls.size <= 1
-  claim if succeeds { io.save_with returned _ }
+  claim never uses files except [files.read, io.File.lock, output.Held.replace]
+  claim before output.Held.replace(_, _) { output.Held.replace never returned true }
+  claim if succeeds { output.Held.replace returned true }
 
-  // By then it has accepted this log, and found that `out` is neither this log nor another.
-  claim before io.save_with(saved, is_durable, _) {
-    saved == out
-      and is_durable
+  // By then it has accepted this log, and found that what it holds is neither this log nor another.
+  claim before output.Held.replace(held, _) {
+    held.path == out
       and read(path) returned _
       and io.is_same_file(path, out) returned false
-      and is_log(out) returned false
+      and last is_log(looked_at) returned false
+      and identical(looked_at, held)
   }
 
   claim if succeeds {
@@ -156,28 +157,28 @@ pub fn export(path: Path, out: Path) -> Contents {
   }
 
   contents = read(path)
-
-  // The save mustn't destroy readings, by replacing a log or by clearing one away as a leftover.
-  if io.is_same_file(path, out) or is_log(out) { fail WouldReplaceLog { name: out.display() } }
-
-  if is_leftover(path) { fail Leftover {} }
-
-  // It's written a row at a time, since empty cells can make it far larger than the log.
   columns = sheet.Columns.of(contents.readings)
-  io.save_with(out, add => {
-    add("{columns.header()}\n")
-    for stored in contents.readings { add("{columns.row(stored)}\n") }
-  })
 
-  contents
+  // It goes round again if another command gets to `out` first.
+  loop {
+    // The save mustn't destroy readings, by replacing a log or by clearing one away as a leftover.
+    held = output.hold(out)
+    if io.is_same_file(path, out) or is_log(held) { fail WouldReplaceLog { name: out.display() } }
+    if is_leftover(path) { fail Leftover {} }
+
+    // It's written a row at a time, since empty cells can make it far larger than the log.
+    is_saved = held.replace(add => {
+      add("{columns.header()}\n")
+      for stored in contents.readings { add("{columns.row(stored)}\n") }
+    })
+
+    if is_saved { return contents }
+  }
 }
 
-// Whether the file starts with the signature, or has a reading that salvage would find.
-fn is_log(path: Path) -> Bool {
-  // Reading a pipe or a terminal could wait forever.
-  if io.stat(path)?.kind != :file { return false }
-
-  file = io.open(path)
+// Whether it's a file that starts with the signature, or has a reading that salvage would find.
+fn is_log(held: output.Held) -> Bool {
+  :file(file) = held.occupant else return false
   file.read_exact(0, layout.signature.size) == layout.signature
     or (may_hold_reading(file) and not intact.find(file.read_all()).is_empty())
 }

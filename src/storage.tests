@@ -782,3 +782,12 @@ test "no failed call lets an export replace a log" {
   expect export("log", if each(false, true) { "log" } else { "other" }) fails _
   expect Fs.files["log"] == before and Fs.files["other"] == before
 }
+
+test "export replaces a table on a disk that has no locks" {
+  io.save("log", "")
+  io.save("out", "old")
+  FileControl.flock.answer_next(:done)  // This one is for the log.
+  FileControl.flock.answer_next(:failed(:unsupported))
+  _ = export("log", "out")
+  expect io.read_text("out") == "time,tank\n"
+}

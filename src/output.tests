@@ -1,0 +1,21 @@
+import system { FakeDisk }
+
+with Fs, Disk, FileInfo, FileControl = FakeDisk.new()
+
+test "a file that takes the name during a save stays, and the draft goes" {
+  if each(false, true) { io.save("out", "old") }
+  io.save("other", "newcomer")
+  expect not hold("out").replace(add => {
+    add("table")
+    io.rename("other", "out")
+  })
+
+  expect io.read_text("out") == "newcomer" and io.list_names(".") == ["out"]
+}
+
+test "no add can begin on a file that's held" {
+  io.save("out", "")
+  held = hold("out")
+  expect io.open_appender("out", wait: 1s) fails io.Error { reason: :busy, .. }
+  expect held.replace(add => add("table")) and io.read_text("out") == "table"
+}
