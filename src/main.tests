@@ -783,3 +783,18 @@ test "wherever an export is killed beside another, the next removes just what it
     expect_files(others + ["out"])
   })
 }
+
+test "export removes the numbered hidden files that overlapping exports used to leave"
+    with scenarios {
+  with_tool(() => {
+    others: List<Text> = [".new.2138d5192571b731-2.saving~", "log"]
+    for name in others { write_file(name, four_readings()) }
+    for number in [2, 5, 8] {
+      write_file(".out.19f79b1921bbcfff-{number}.saving~", first_row)
+    }
+
+    if each(false, true) { write_file("out", old_table) }
+    expect run_command("log export out") == CommandResult { stdout: "exported 4 readings\n" }
+    expect_files(others + ["out"])
+  })
+}
