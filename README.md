@@ -225,5 +225,7 @@ And so does export:
   some of its JSON by hand. The same goes for a compressed log.
 - If OUT has JSON that's laid out like a reading's, export searches it as salvage does: in memory, and
   very slowly if it has over 150 MB of unbroken text. An exported table never needs that search.
+- In earlier releases, exports that overlapped could leave numbered hidden files, such as
+  `.chart.csv.…-2.saving~`. Export removes those up to number 8. Remove any higher ones by hand.
 - It can replace a log that some other program puts at OUT during the export.
 - On a disk with no journal, such as FAT, a power cut can lose both the old OUT and the new one.

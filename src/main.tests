@@ -675,7 +675,7 @@ test "a signature makes OUT a log, but a text that only quotes one doesn't" with
 
 test "export asks for a leftover to be renamed first, unless it only prints" with scenarios {
   with_tool(() => {
-    name = ".new.2138d5192571b731.saving~"
+    name = ".new.2138d5192571b731{each("", "-2")}.saving~"
     write_file(name, four_readings())
     expect run_command("{name} export new") == CommandResult {
       exit_code: 3,

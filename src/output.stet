@@ -2,16 +2,16 @@
 //
 // `io.save_with` replaces whatever has the name by the time it ends, and `io.save_new` needs all
 // its bytes in memory. So this takes a save's steps itself, and keeps the others out in three ways:
-// - A file that's there stays locked, so an `add` waits, and then opens the one that took its
-//   place.
+// - A file that's there stays locked, so an `add` waits, and then opens its replacement.
 // - If none is there, the rename refuses to replace one that an `add` has created since.
-// - Exports and salvages take turns at one hidden draft, so each clears away what the last one
-//   left.
+// - Exports and salvages take turns at one hidden draft, so each removes what a killed one left.
 import file_changes
 import file_details
 import io
 import system { OpenFile }
 import tasks
+
+const drafts_to_clear = 8
 
 // `special` is a folder, a pipe or a device.
 pub type Occupant = nothing | file(io.File) | special
@@ -23,17 +23,31 @@ pub fn hold(path: Path) -> Held {
   found = io.stat(path) else return Held { path, occupant: :nothing }
   if found.kind != :file { return Held { path, occupant: :special } }
 
-  // On a disk without locks, `add` doesn't work at all.
   file = io.open(path)
-  file.lock(shared: true) catch io.Error { reason: :unsupported, .. } {}
+  lock(file, shared: true)
   Held { path, occupant: :file(file) }
 }
 
 // Saves what `fill` adds, all or nothing, and returns true once that's synced. Returns false, and
 // changes nothing, if the name has got another occupant.
 pub fn Held.replace(self, fill: fn(fn([u8]) fails io.Error) fails io.Error) -> Bool {
+  // Where there was nothing, its rename can replace nothing.
+  claim before Disk.draft_in_turn(_, _, overwrite, _) {
+    @occupant is :file(_) or overwrite == :nothing
+  }
+
+  claim before io.save_with(saved, is_durable, _) {
+    @occupant is :special and saved == @path and is_durable
+  }
+
+  // It reports a file as saved only once that has its name, and the name is synced.
+  claim if succeeds and result and @occupant is not :special {
+    Held.fill_and_publish returned _
+      and after Held.fill_and_publish(_, _, _) returned _ { io.sync_parent returned _ }
+  }
+
   if @occupant is :special {
-    io.save_with(@path, add => fill(add))  // This refuses all of them but /dev/null.
+    io.save_with(@path, fill)  // This refuses all of them but /dev/null.
     return true
   }
 
@@ -43,28 +57,26 @@ pub fn Held.replace(self, fill: fn(fn([u8]) fails io.Error) fails io.Error) -> B
     :failed(reason) => fail io.error(@path, reason)
   }
 
+  name = last_name(target)
   {
-    overwrite: system.Overwrite = if @occupant is :nothing { :nothing } else { :writable }
-    draft = io.File.of(@wait_for_draft(folder, last_name(target), overwrite), @path.display())
+    draft = io.File.of(@wait_for_draft(folder, name), @path.display())
     @fill_and_publish(draft, fill) catch e {
       _ = Disk.unlink(draft.handle)
       fail e
     }
+
+    io.sync_parent(target)
+    clear_numbered_drafts(folder, name)
   } catch e {
     if e.reason is :exists | :changed and @has_new_occupant() { return false }
     fail e
   }
 
-  io.sync_parent(target)
   true
 }
 
-fn Held.wait_for_draft(
-  self,
-  folder: OpenFile,
-  name: [u8],
-  overwrite: system.Overwrite,
-) -> OpenFile {
+fn Held.wait_for_draft(self, folder: OpenFile, name: [u8]) -> OpenFile {
+  overwrite: system.Overwrite = if @occupant is :nothing { :nothing } else { :writable }
   loop {
     match Disk.draft_in_turn(folder, name, overwrite, none) {
       :ok(draft) => return draft
@@ -75,6 +87,15 @@ fn Held.wait_for_draft(
 }
 
 fn Held.fill_and_publish(self, draft: io.File, fill: fn(fn([u8]) fails io.Error) fails io.Error) {
+  // The draft gets the name only when it's complete and synced, and the occupant is still the same.
+  claim before Disk.publish(_, _, _) {
+    file_changes.write_from returned _
+      and (after file_changes.write_from(_, _, _) returned _ { io.File.sync returned _ })
+      and (after io.File.sync(_) returned _ { Held.has_new_occupant returned false })
+  }
+
+  claim if succeeds { Disk.publish returned :done }
+
   // The command whose turn came before may have replaced it.
   if @has_new_occupant() { fail draft.error(:changed) }
 
@@ -84,7 +105,8 @@ fn Held.fill_and_publish(self, draft: io.File, fill: fn(fn([u8]) fails io.Error)
   // No lock stops someone from moving the file away, and an `add` from starting a log in its place.
   if @has_new_occupant() { fail draft.error(:changed) }
 
-  match Disk.publish(draft.handle, even_if_canceled: false, stays_open: false) {
+  lock(draft, shared: false)  // The next export then waits until this one has cleared up.
+  match Disk.publish(draft.handle, even_if_canceled: false, stays_open: true) {
     :done => {}
     :failed(reason) => fail draft.error(reason)
     else => fail draft.error(:other)
@@ -94,6 +116,24 @@ fn Held.fill_and_publish(self, draft: io.File, fill: fn(fn([u8]) fails io.Error)
 fn Held.has_new_occupant(self) -> Bool {
   now = io.stat(@path) else return @occupant is not :nothing
   not (@occupant is :file(file) and file.stat().is_same_file(now))
+}
+
+// A save that overlaps another gets a numbered draft, as exports did in earlier releases, and only
+// a save that needs that number removes it. The program's limits don't let it list the folder. So
+// this makes several drafts at once, and drops them. The file is saved by now, so it never fails.
+fn clear_numbered_drafts(folder: OpenFile, name: [u8]) {
+  var drafts = List<OpenFile>()
+  while drafts.size < drafts_to_clear {
+    :ok(draft) = Disk.draft(folder, name, :any_file, none) else break
+    drafts.push(draft)
+  }
+
+  for draft in reverse drafts { _ = Disk.unlink(draft) }
+}
+
+// On a disk without locks there's no `add` to keep out, since it doesn't work there.
+fn lock(file: io.File, shared: Bool) {
+  file.lock(shared: shared) catch io.Error { reason: :unsupported, .. } {}
 }
 
 fn last_name(path: Path) -> List<u8> {

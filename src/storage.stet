@@ -157,7 +157,6 @@ pub fn export(path: Path, out: Path) -> Contents {
   }
 
   contents = read(path)
-  columns = sheet.Columns.of(contents.readings)
 
   // It goes round again if another command gets to `out` first.
   loop {
@@ -165,15 +164,15 @@ pub fn export(path: Path, out: Path) -> Contents {
     held = output.hold(out)
     if io.is_same_file(path, out) or is_log(held) { fail WouldReplaceLog { name: out.display() } }
     if is_leftover(path) { fail Leftover {} }
-
-    // It's written a row at a time, since empty cells can make it far larger than the log.
-    is_saved = held.replace(add => {
-      add("{columns.header()}\n")
-      for stored in contents.readings { add("{columns.row(stored)}\n") }
-    })
-
-    if is_saved { return contents }
+    if held.replace(add => write_table(contents.readings, add)) { return contents }
   }
+}
+
+// It's written a row at a time, since empty cells can make it far larger than the log.
+fn write_table(readings: [Reading], add: fn([u8]) fails io.Error) {
+  columns = sheet.Columns.of(readings)
+  add("{columns.header()}\n")
+  for stored in readings { add("{columns.row(stored)}\n") }
 }
 
 // Whether it's a file that starts with the signature, or has a reading that salvage would find.

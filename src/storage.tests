@@ -679,14 +679,21 @@ test "after any damage, salvage agrees with a plain model" (harms: Harms) {
 
 // ## Export
 
+// This is more than an export makes, which the next test checks.
+const max_export_calls = 400
+
 test "a power cut or a failed call at any step of an export leaves the old table or the new" {
+  set_time_limit(120s)
   _ = add_with_name_sizes([40_000, 1, 40_000])  // This takes more than one write.
   _ = export("log", "expected")
   io.save("out", "old")
-  step = each(0..=max_calls)
-  if each(false, true) { Disk.power_loss_after = step } else { Fs.failing_calls = [step] }
+  step = each(0..=max_export_calls)
+  cuts_power = each(false, true)
+  if cuts_power { Disk.power_loss_after = step } else { Fs.failing_calls = [step] }
   is_confirmed = { export("log", "out").readings.size == 3 } catch io.Error(_) { false }
-  if step == max_calls { expect is_confirmed }
+  if step == max_export_calls {
+    expect is_confirmed and (cuts_power or not Fs.failing_calls.is_empty())
+  }
 
   Fs.failing_calls = []
   Disk.garbles_torn_writes = true
@@ -778,7 +785,7 @@ test "no failed call lets an export replace a log" {
   add(sample(1))
   before = log_bytes()
   io.save("other", before)
-  Fs.failing_calls = [each(0..=max_calls)]
+  Fs.failing_calls = [each(0..=max_export_calls)]
   expect export("log", if each(false, true) { "log" } else { "other" }) fails _
   expect Fs.files["log"] == before and Fs.files["other"] == before
 }
