@@ -21,8 +21,8 @@ Build it with `stet release -o out/tanklog`, and then:
 - `salvage NEW` copies the intact readings of a damaged log to a new one, as below.
 - `export [OUT]` gives the readings as a table for a spreadsheet, as below.
 - The exit code is 1 for a damaged file or nothing to salvage, 2 for a bad command line, and 3 if a
-  file can't be read or written, NEW exists or OUT is a log. If standard output can't be written it's
-  101, or 141 for a closed pipe.
+  file can't be read or written, NEW exists, OUT is a log or a trim's warning is lost. If standard
+  output can't be written it's 101, or 141 for a closed pipe.
 
 Every command checks the whole file, in memory. A million readings take 100 MB on disk, and a command
 then takes under a second and 300 MB. Salvaging them, or 100 MB of junk, takes about a second.
@@ -54,6 +54,7 @@ then takes under a second and 300 MB. Salvaging them, or 100 MB of junk, takes a
   saved and the `add` or salvage fails.
 - The time that it takes grows with rows times columns. A million readings take under a second if they
   have one name, and 5 seconds if they have a thousand different ones, which makes a table of 1 GB.
+  Making sure that the old table isn't a log adds about 2 seconds for each GB.
 
 ## Rescuing a damaged log
 
@@ -153,15 +154,18 @@ About exporting any log:
   header has each name once, in the order in which they first appear. A row has each of its reading's
   values, unchanged and under its own name, and its other values' cells are empty. A cell is quoted
   just if it has a comma or a quote. If the log is refused, no line of the table is printed.
-- With OUT, it writes only OUT, in one save, and only once the log was accepted and OUT was checked.
-  It reports the number of readings only if that save succeeded. That OUT then holds the right table
-  is only tested, and so is that the check recognizes a log at OUT.
+- With OUT, it begins a save only once the log was accepted, and what it found at OUT was checked. It
+  begins no other once one has succeeded, and only then does it report the number of readings.
+- The hidden file is renamed only after it's written and synced, and a last look has found no other
+  file at OUT. If OUT was missing, export asks for a rename that replaces nothing.
+- That OUT then holds the right table is only tested. So are that the check recognizes a log, that the
+  last look notices another file, and that no other file is changed.
 
 The proofs begin once the command line has been read. So it's only tested that a reading has the tank,
 time and values that you typed. They say what a command has done if it succeeds, and it's only tested
 that it succeeds whenever it should.
 
-The proofs stop at the calls of `io.Appender`, `io.save_new` and `io.save_with`, which are trusted to do
+The proofs stop at the library's calls, such as `io.Appender` and `Disk.publish`, which are trusted to do
 as the model and the library say. They don't cover a write or a sync that fails, the file's name in its
 folder, or another program that writes the file. The steps are proved one by one, and no single claim
 follows a log through a run of crashes.
@@ -188,7 +192,9 @@ any of that record.
   plain model, on logs with all kinds of damage.
 - That OUT gets the same table that's printed without it, and that a CSV reader gets its cells back.
 - That OUT is as it was or complete after a kill, a power cut, a full disk or another failed call, and
-  that it lasts once it's reported. Also that export recognizes a log at OUT.
+  that it lasts once it's reported. Also that export recognizes a log at OUT, after any damage.
+- That export takes turns with other commands at OUT, and removes just its own hidden files.
+- The commands of the rescue above, which a test takes from this page.
 - The command line, the other exit codes, the text of a listed reading, and all other messages.
 
 ## What it can't tell
@@ -227,5 +233,6 @@ And so does export:
   very slowly if it has over 150 MB of unbroken text. An exported table never needs that search.
 - In earlier releases, exports that overlapped could leave numbered hidden files, such as
   `.chart.csv.…-2.saving~`. Export removes those up to number 8. Remove any higher ones by hand.
-- It can replace a log that some other program puts at OUT during the export.
+- It can replace a log that some other program puts at OUT during the export. If such a program
+  removes OUT just before export's rename, the same goes for a log that's started there in that instant.
 - On a disk with no journal, such as FAT, a power cut can lose both the old OUT and the new one.
