@@ -155,7 +155,7 @@ About exporting any log:
   values, unchanged and under its own name, and its other values' cells are empty. A cell is quoted
   just if it has a comma or a quote. If the log is refused, no line of the table is printed.
 - With OUT, it begins a save only once the log was accepted, and what it found at OUT was checked. It
-  begins no other once one has succeeded, and only then does it report the number of readings.
+  saves only OUT, begins no other save once one has succeeded, and only then does it report the number of readings.
 - The hidden file is renamed only after it's written and synced, and a last look has found no other
   file at OUT. If OUT was missing, export asks for a rename that replaces nothing.
 - That OUT then holds the right table is only tested. So are that the check recognizes a log, that the

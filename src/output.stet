@@ -31,6 +31,33 @@ pub fn hold(path: Path) -> Held {
 // Saves what `fill` adds, all or nothing, and returns true once that's synced. Returns false, and
 // changes nothing, if the name has got another occupant.
 pub fn Held.replace(self, fill: fn(fn([u8]) fails io.Error) fails io.Error) -> Bool {
+  // It takes only a save's steps, and only for the file that this name leads to.
+  claim never uses files except [
+    files.read,
+    io.save_with,
+    Disk.open_to_change,
+    Disk.draft_in_turn,
+    Disk.draft,
+    file_changes.write_from,
+    file_changes.Writer.add,
+    io.File.lock,
+    io.File.sync,
+    Disk.publish,
+    Disk.unlink,
+    io.sync_parent,
+    fill,
+  ]
+  claim before file_details.resolve_link(link) { link == @path }
+  claim before Disk.open_to_change(at) {
+    @occupant is :special or any file_details.resolve_link(_) returned resolved {
+      at is :path(opened) and opened == resolved
+    }
+  }
+
+  claim before Disk.draft_in_turn(_, drafted, _, _) { is_target_name(drafted) }
+  claim before Disk.draft(_, drafted, _, _) { @occupant is :special or is_target_name(drafted) }
+  claim Disk.publish.calls.size <= 1
+
   // Where there was nothing, its rename can replace nothing.
   claim before Disk.draft_in_turn(_, _, overwrite, _) {
     @occupant is :file(_) or overwrite == :nothing
@@ -73,6 +100,10 @@ pub fn Held.replace(self, fill: fn(fn([u8]) fails io.Error) fails io.Error) -> B
   }
 
   true
+}
+
+spec fn is_target_name(name: [u8]) -> Bool {
+  any file_details.resolve_link(_) returned target { last_name(target) returned name }
 }
 
 fn Held.wait_for_draft(self, folder: OpenFile, name: [u8]) -> OpenFile {
