@@ -1,33 +1,26 @@
 # Notes
 
-## Open questions about the spec
-- **May an export remove what a killed salvage left, if that one's NEW is its OUT?** The hidden file can
-  hold copies of readings, so rule 12 could be read to forbid it. Here it's removed, under the owner's
-  earlier ruling on leftovers below. None of those copies was confirmed, and salvage kept their source.
-
 ## Rules that must always hold
-1. A reading that I was told is synced comes back intact and in order, whenever the crash came.
-2. After a crash I can go on adding readings: the half-written record is trimmed, and nothing else.
-3. If the file is damaged before its last record, it's refused, and I'm told where.
+1. A reading that I was told is synced comes back intact and in order, whenever the crash came, except
+   at the limits in README.md, such as a disk that fails to save.
+2. After a crash I can go on adding readings: the half-written record is trimmed, and nothing else,
+   except at the limits in README.md. But no byte is ever trimmed until its warning has been written,
+   even if that stops me from adding.
+3. If the file is damaged before its last record, it's refused, and I'm told where, except at the limits
+   in README.md. A corrupted length never makes a record in the middle pass for a half-written last one.
 4. A file that's refused keeps every byte.
-5. A corrupted length never makes a record in the middle pass for an unfinished last one.
-6. Two commands that run at once never lose or mix up each other's readings.
-7. Salvage gives back every intact reading, and never one that FILE doesn't hold intact. If `check`
+5. Two commands that run at once never lose or mix up each other's readings. That includes a reading
+   that `add` or `salvage` confirms at OUT while an export runs.
+6. Salvage gives back every intact reading, and never one that FILE doesn't hold intact. If `check`
    refuses FILE, salvage never succeeds without reporting a place.
-8. Salvage never changes FILE, or any other existing file.
-9. Whenever salvage is killed, the power is cut or the disk fills, NEW is either absent or complete.
-   Once I'm told "salvaged", it survives a crash.
-10. Every value is in an exported table exactly as I typed it, in its reading's row and under its own
-    name.
-11. If an export fails or is killed, OUT is either as it was or the complete new table. A missing OUT
-    isn't left blank.
-12. Export never destroys a reading that salvage could rescue, or one that `add` or `salvage` confirms
-    while it runs.
-13. No byte is trimmed until its warning has been written. This outranks rule 2.
-
-The owner has settled that rules 1 to 3 stop at the limits in README.md, such as a disk that fails to
-save. And in spite of rule 8, a killed command's own hidden leftover may be removed by the next one
-that writes the same file.
+7. Salvage never changes FILE or any other existing file, and export never destroys a reading that
+   salvage could rescue. The exception is the hidden draft that a killed salvage or export left: the
+   next of either that writes the same name may remove it, even if it holds copies of readings.
+8. If a salvage or an export fails or is killed, the power is cut or the disk fills, NEW or OUT is
+   either as it was or complete. One that was missing isn't left blank. Once I'm told "salvaged", NEW
+   survives a crash.
+9. Every value is in an exported table exactly as I typed it, in its reading's row and under its own
+   name.
 
 ## Other rules
 - A reading has one or more values, each with a different name. Any name will do, if it has no space,
@@ -51,10 +44,10 @@ that writes the same file.
 - Two records that share bytes are both intact, as when a lost byte happens to equal its neighbor.
   Salvage copies both, and reports bytes missing at the second. A record and the signature can too.
 - If FILE starts with a record, and not the signature, salvage reports bytes missing at byte 0.
-- Salvage, and export to an OUT, refuse a FILE that's named like a killed command's leftover, with exit
+- Salvage, and export to an OUT, refuse a FILE that's named like a draft, with exit
   code 3, since writing NEW or OUT could remove it. Rename it first.
 - Export refuses an OUT that it may not read, with exit code 3, since it can't tell if that's a log.
 - If OUT is a link, export replaces the file that it leads to. It refuses a pipe, a terminal, and a
   file or folder that it may not write, with exit code 3.
-- If something that export may not remove has the name of OUT's hidden file, as after another user's
+- If something that export may not remove has the name of OUT's draft, as after another user's
   export was killed, export names it and exits with 3.
