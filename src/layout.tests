@@ -1,23 +1,9 @@
-// A log, and the offset of each of its records, followed by the offset of its end.
-data Sample { file: List<u8>, offsets: List<Size> }
+import ./testing/samples { SampleLog, log_of }
 
-fn sample(payloads: [record.Payload]) -> Sample {
-  var file = copy signature, offsets: List<Size> = [signature.size]
-  for payload in payloads {
-    file += record.header(file.size, payload) + record.body(file.size, payload)
-    offsets.push(file.size)
-  }
-
-  Sample { file, offsets }
-}
-
-fn three_records() -> Sample { sample([copy "one".bytes, [], copy "three".bytes]) }
-
-// Returns the index of the record that holds this byte.
-fn Sample.index_at(self, position: Int) -> Int { @offsets.count(offset => offset <= position) - 1 }
+fn three_records() -> SampleLog { log_of([copy "one".bytes, [], copy "three".bytes]) }
 
 test "records come back in order, with their offsets" (payloads: List<record.Payload>) {
-  log = sample(payloads)
+  log = log_of(payloads)
   found = scan(log.file)
   expect found.entries.map(entry => copy entry.payload) == payloads
   expect found.entries.map(entry => entry.at) + [found.end] == log.offsets
@@ -26,7 +12,7 @@ test "records come back in order, with their offsets" (payloads: List<record.Pay
 test "a log that's built at once is the same as one that's appended to" (
   payloads: List<record.Payload>,
 ) {
-  expect build(payloads.map(payload => payload[..])) == sample(payloads).file
+  expect build(payloads.map(payload => payload[..])) == log_of(payloads).file
 }
 
 test "a file that's cut anywhere keeps the records before the cut" {
@@ -77,8 +63,8 @@ test "a record that's missing or repeated is refused" {
 }
 
 test "a payload that holds a record doesn't confuse the scan" {
-  inner = sample([[], copy "inner".bytes]).file
-  log = sample([copy inner[16..]])  // This leaves the inner record at the offset it was made for.
+  inner = log_of([[], copy "inner".bytes]).file
+  log = log_of([copy inner[16..]])  // This leaves the inner record at the offset it was made for.
   expect scan(log.file).entries.size == 1
   expect scan(log.file[..log.file.size - 1]) == Scan { entries: [], end: 8 }
 }

@@ -1,6 +1,5 @@
 import codec
-
-fn whole_record(at: Size, payload: Payload) -> List<u8> { header(at, payload) + body(at, payload) }
+import ./testing/samples { whole_record }
 
 // The checksums come from zlib.
 test "the layout, worked by hand" {

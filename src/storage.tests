@@ -1,18 +1,9 @@
 import file_details
 import system { FakeDisk }
-import time
 import unix { FakeStderr }
+import ./testing/samples { large, log_of, named, sample, sample_json, whole_record }
 
 with Fs, Disk, FileInfo, FileControl = FakeDisk.new(), Stderr = FakeStderr.new()
-
-// Later readings have earlier times, since the log's order mustn't depend on those.
-fn sample(number: Size, name_size: Size = 4) -> Reading {
-  Reading {
-    tank: "t".repeat(name_size),
-    time: time.Timestamp.of(Moment.from_seconds(1_800_000_000 - number)),
-    values: [reading.Value { name: "pH", number: "7.{number}" }],
-  }
-}
 
 // Opens the log and appends a reading, as one run of the command does.
 fn add(new: Reading) { _ = open("log").append(new) }
@@ -86,21 +77,15 @@ test "damage is refused at its record, and not even a torn end is trimmed" {
 }
 
 test "a sound record that isn't a reading is refused, even at the end" {
-  bytes = concat([layout.signature, record.header(8, "[]".bytes), record.body(8, "[]".bytes)])
+  bytes = log_of([copy "[]".bytes]).file
   io.save("log", bytes)
   expect open("log") fails Refused { at: 8, reason: "a record doesn't hold a reading" }
   expect log_bytes() == bytes
 }
 
 test "a sound record that isn't a reading is refused at its own place" {
-  add(sample(1))
-  start = log_bytes().size
-  var bytes = log_bytes()
-  for payload in [copy "[]".bytes, sample(2).encode()] {
-    bytes += record.header(bytes.size, payload) + record.body(bytes.size, payload)
-  }
-
-  expect parse(bytes) fails Refused { at, .. } and at == start
+  log = log_of([sample(1).encode(), copy "[]".bytes, sample(2).encode()])
+  expect parse(log.file) fails Refused { at, .. } and at == log.offsets[1]
 }
 
 test "a wrong length in the middle is refused, even under a checksum that matches it" {
@@ -208,9 +193,8 @@ test "bytes that are put in before the last record are refused, at their record"
 }
 
 test "a half-written reading is trimmed even if its names look like other readings" {
-  inner = sample(1).encode().into_text() else panic("JSON is text")
-  name: Text = each(inner, `7"}]}`, `7\"}]}`, `}]}`, `{"tank":"`, `{`)
-  add(Reading { ..sample(2), tank: name, values: [reading.Value { name, number: "7" }] })
+  name: Text = each(sample_json(), `7"}]}`, `7\"}]}`, `}]}`, `{"tank":"`, `{`)
+  add(named(name))
   whole = log_bytes()
   for size in 16..whole.size - 4 {
     expect parse(whole[..size]).torn_end == TornEnd { at: 8, size: size - 8 }
@@ -220,9 +204,6 @@ test "a half-written reading is trimmed even if its names look like other readin
 }
 
 // ## Crashes
-
-// A reading that covers several sectors and blocks, so that a power cut can tear it.
-fn large(number: Size) -> Reading { sample(number, name_size: 5000) }
 
 // Starts a log whose next header lies across two sectors and two blocks.
 fn start_log() -> List<Reading> {
@@ -560,14 +541,13 @@ data Written { at: Size, bytes: List<u8>, stored: Reading }
 
 // Returns a sound log of these readings, and adds its records to `written`.
 fn write_log(readings: [Reading], edit written: List<Written>) -> List<u8> {
-  var file = copy layout.signature
-  for stored in readings {
-    bytes = record.header(file.size, stored.encode()) + record.body(file.size, stored.encode())
-    written.push(Written { at: file.size, bytes, stored })
-    file += bytes
+  log = log_of(readings.map(stored => stored.encode()))
+  for i, stored in readings {
+    (at, end) = (log.offsets[i], log.offsets[i + 1])
+    written.push(Written { at, bytes: log.file[at..end], stored })
   }
 
-  file
+  log.file
 }
 
 // The ticket's rules, a byte at a time. It knows what was written, so it needs no checksums.
@@ -728,11 +708,7 @@ test "after any damage, export replaces OUT just if it has no signature and noth
 // Checks that export takes a lone record of this payload for a log just if salvage copies it.
 fn expect_export_agrees_with_salvage(payload: record.Payload, junk_size: Size = 1) {
   io.save("log", "")
-  io.save("out", concat([
-    "x".repeat(junk_size),
-    record.header(8, payload),
-    record.body(8, payload),
-  ]))
+  io.save("out", concat(["x".repeat(junk_size), whole_record(8, payload)]))
   io.remove("new")
   is_salvaged = { salvage("out", "new").count == 1 } catch NothingToSalvage(_) { false }
   is_replaced = export("log", "out").readings.is_empty() catch WouldReplaceLog(_) { false }
@@ -774,9 +750,8 @@ test "export knows a reading at OUT that lies across two reads" {
 }
 
 test "a table isn't searched, even if its names look like readings" {
-  inner = sample(1).encode().into_text() else panic("JSON is text")
-  name: Text = each(inner, `":[{`, `:[{"n`, `{reef}`)
-  add(Reading { ..sample(2), tank: name, values: [reading.Value { name, number: "7" }] })
+  name: Text = each(sample_json(), `":[{`, `:[{"n`, `{reef}`)
+  add(named(name))
   _ = export("log", "out")
   expect not may_hold_reading(io.open("out"))
 }

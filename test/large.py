@@ -5,23 +5,17 @@ import signal
 import struct
 import subprocess
 import time
-import zlib
 from pathlib import Path
 
+from records import TIME, record
+
 COUNT = 1_000_000
-TIME = "2027-01-06T08:30:00Z"
 log, out = Path("log"), Path("chart.csv")
 
 
 def run(*arguments):
     command = [os.environ["PROGRAM"], log, *arguments]
     return subprocess.run(command, capture_output=True, text=True, timeout=60)
-
-
-def record(at, number):
-    payload = f'{{"tank":"reef","time":"{TIME}","values":[{{"name":"pH","number":"7.{number}"}}]}}'
-    parts = struct.pack("<I", len(payload)), payload.encode()
-    return b"".join(part + struct.pack("<I", zlib.crc32(part, at)) for part in parts)
 
 
 def has_partial_table():

@@ -4,23 +4,14 @@ import os
 import random
 import struct
 import subprocess
-import zlib
 from pathlib import Path
+
+from records import payload, record
 
 COUNT = 1_000_000
 JUNK_SIZE = 100_000_000
 log, new = Path("log"), Path("new")
 rng = random.Random(1)
-
-
-def payload(number):
-    value = f'{{"name":"pH","number":"7.{number}"}}'
-    return f'{{"tank":"reef","time":"2027-01-06T08:30:00Z","values":[{value}]}}'.encode()
-
-
-def record(at, number):
-    parts = struct.pack("<I", len(payload(number))), payload(number)
-    return b"".join(part + struct.pack("<I", zlib.crc32(part, at)) for part in parts)
 
 
 def counted(count, noun):
