@@ -440,7 +440,7 @@ fn trim(edit file: io.Appender, torn: TornEnd) {
 }
 
 // Returns what a file's bytes hold. storage_proofs.stet applies this to crashes and gaps.
-fn parse(bytes: [u8]) -> Contents fails Refused {
+pub fn parse(bytes: [u8]) -> Contents fails Refused {
   claim every written: List<record.Payload> {
     whole = layout.log_bytes(written, written.size)
     if succeeds and bytes.starts_with(whole) {

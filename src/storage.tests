@@ -1,14 +1,10 @@
 import file_details
 import system { FakeDisk }
 import unix { FakeStderr }
+import ./testing/log_file { add, add_with_name_sizes, read_log }
 import ./testing/samples { large, log_of, named, sample, sample_json, whole_record }
 
 with Fs, Disk, FileInfo, FileControl = FakeDisk.new(), Stderr = FakeStderr.new()
-
-// Opens the log and appends a reading, as one run of the command does.
-fn add(new: Reading) { _ = open("log").append(new) }
-
-fn log_bytes() -> List<u8> { io.read("log") }
 
 test "readings come back in the order that they were appended" {
   expect open("log").append(sample(1)).append(sample(2)).count == 2
@@ -18,19 +14,19 @@ test "readings come back in the order that they were appended" {
 
 test "a last record that's cut anywhere is trimmed, and appending goes on" {
   add(sample(1))
-  before = log_bytes()
+  before = read_log()
   add(sample(2))
-  whole = log_bytes()
+  whole = read_log()
   for size in before.size + 1..whole.size {
     io.save("log", whole[..size])
     torn = TornEnd { at: before.size, size: size - before.size }
     expect read("log") == Contents { readings: [sample(1)], torn_end: torn }
-    expect log_bytes() == whole[..size]
+    expect read_log() == whole[..size]
 
     expect open("log").count == 1
     expect Stderr.write.calls.size == size - before.size
     expect Stderr.write.calls.last()?.args.bytes == "tanklog: trimming {torn.describe()}\n".bytes
-    expect log_bytes() == before
+    expect read_log() == before
     add(sample(3))
     expect read("log") == Contents { readings: [sample(1), sample(3)], torn_end: none }
   }
@@ -38,13 +34,13 @@ test "a last record that's cut anywhere is trimmed, and appending goes on" {
 
 test "wherever a log is cut, no byte changes until a warning can be written" {
   offsets = add_with_name_sizes([1, 1])
-  whole = log_bytes()
+  whole = read_log()
   for size in 0..=whole.size {
     io.save("log", whole[..size])
     Stderr.fails = true
     if size > 0 and not offsets.has(size) {
       expect add(sample(3)) fails CannotWarn {}
-      expect log_bytes() == whole[..size]
+      expect read_log() == whole[..size]
       Stderr.fails = false
     }
 
@@ -60,11 +56,11 @@ test "a half-written signature is written again" {
 
 test "damage is refused at its record, and not even a torn end is trimmed" {
   add(sample(1))
-  second_at = log_bytes().size
+  second_at = read_log().size
   add(sample(2))
-  third_at = log_bytes().size
+  third_at = read_log().size
   add(sample(3))
-  torn = copy log_bytes()[..third_at + each(1, 20)]
+  torn = copy read_log()[..third_at + each(1, 20)]
   for position in 0..third_at {
     var damaged = copy torn
     damaged[position] ^= 0x40
@@ -72,7 +68,7 @@ test "damage is refused at its record, and not even a torn end is trimmed" {
     start = if position < 8 { 0 } else if position < second_at { 8 } else { second_at }
     expect read("log") fails Refused { at, .. } and at == start
     expect open("log") fails Refused { at, .. } and at == start
-    expect log_bytes() == damaged
+    expect read_log() == damaged
   }
 }
 
@@ -80,7 +76,7 @@ test "a sound record that isn't a reading is refused, even at the end" {
   bytes = log_of([copy "[]".bytes]).file
   io.save("log", bytes)
   expect open("log") fails Refused { at: 8, reason: "a record doesn't hold a reading" }
-  expect log_bytes() == bytes
+  expect read_log() == bytes
 }
 
 test "a sound record that isn't a reading is refused at its own place" {
@@ -90,7 +86,7 @@ test "a sound record that isn't a reading is refused at its own place" {
 
 test "a wrong length in the middle is refused, even under a checksum that matches it" {
   offsets = add_with_name_sizes([1, 20, 1])
-  whole = log_bytes()
+  whole = read_log()
   for length in 0..whole.size {
     header = record.header(offsets[1], List.filled(length, u8(0)))
     damaged = whole[..offsets[1]] + header + whole[offsets[1] + 8..]
@@ -102,7 +98,7 @@ test "a wrong length in the middle is refused, even under a checksum that matche
 
 test "a read that ends early doesn't pass for an empty log" {
   add(sample(1))
-  before = log_bytes()
+  before = read_log()
   Disk.read_at_yielding.answer_next(:ok(0))
   expect open("log") fails io.Error { reason: :changed, .. }
   expect Fs.files["log"] == before
@@ -115,21 +111,10 @@ test "reading a missing log doesn't create it" {
 
 // ## Bytes that are missing or extra
 
-// Returns where each record starts, followed by where the log ends.
-fn add_with_name_sizes(name_sizes: [Size]) -> List<Size> {
-  var offsets: List<Size> = [8]
-  for number, name_size in name_sizes {
-    add(sample(number, name_size))
-    offsets.push(log_bytes().size)
-  }
-
-  offsets
-}
-
 test "a run of bytes that's missing before the last record is refused, at its record" {
   set_time_limit(120s)
   offsets = add_with_name_sizes([1, each(1, 120), 1])
-  whole = log_bytes()
+  whole = read_log()
   last_body = offsets[2] + 8
   for from in 8..offsets[2] {
     // With less than the last 9 bytes left, it's the same as a log that was cut short.
@@ -153,7 +138,7 @@ test "a run of bytes that's missing before the last record is refused, at its re
 
 test "missing bytes are refused even if the record after them is half-written" {
   offsets = add_with_name_sizes([200, 1])
-  whole = log_bytes()
+  whole = read_log()
   for size in offsets[1]..whole.size {
     expect parse(whole[..30] + whole[200..size]) fails Refused { at: 8, .. }
   }
@@ -167,7 +152,7 @@ test "missing bytes are refused even if the record after them is half-written" {
 // These two are limits in README.md. In each, the other cause could leave the very same bytes.
 test "a gap that puts a half-written body just where an earlier one began is trimmed" {
   offsets = add_with_name_sizes([1, 1])
-  whole = log_bytes()
+  whole = read_log()
   damaged = whole[..16] + whole[offsets[1] + 8..whole.size - 20]
   expect parse(damaged)
     == Contents { readings: [], torn_end: TornEnd { at: 8, size: damaged.size - 8 } }
@@ -183,7 +168,7 @@ test "a body in which a power cut left an older, shorter reading is refused" {
 
 test "bytes that are put in before the last record are refused, at their record" {
   offsets = add_with_name_sizes([1, 120, 1])
-  whole = log_bytes()
+  whole = read_log()
   extra = List.filled(each(1, 8, 200), each(u8(0), 'x'))
   for position in 8..=offsets[2] {
     damaged = whole[..position] + extra + whole[position..]
@@ -195,7 +180,7 @@ test "bytes that are put in before the last record are refused, at their record"
 test "a half-written reading is trimmed even if its names look like other readings" {
   name: Text = each(sample_json(), `7"}]}`, `7\"}]}`, `}]}`, `{"tank":"`, `{`)
   add(named(name))
-  whole = log_bytes()
+  whole = read_log()
   for size in 16..whole.size - 4 {
     expect parse(whole[..size]).torn_end == TornEnd { at: 8, size: size - 8 }
     zeroed = whole[..size] + List.filled(whole.size - size, u8(0))
@@ -203,297 +188,14 @@ test "a half-written reading is trimmed even if its names look like other readin
   }
 }
 
-// ## Crashes
-
-// Starts a log whose next header lies across two sectors and two blocks.
-fn start_log() -> List<Reading> {
-  overhead = layout.signature.size + record.size_for(sample(0, name_size: 1).encode()) - 1
-  first = sample(0, name_size: 4096 - 3 - overhead)
-  add(first)
-  [first]
-}
-
-// Returns whether the reading was confirmed.
-fn try_add(new: Reading) -> Bool {
-  add(new) catch io.Error(_) { return false }
-  true
-}
-
-// Checks that the log holds what it did before, and then at most the new reading, which has to be
-// there if it was confirmed. Returns what it holds.
-fn expect_kept(before: [Reading], new: Reading, is_confirmed: Bool) -> List<Reading> {
-  found = read("log").readings
-  expect found == before + [new] or (found == before and not is_confirmed)
-  found
-}
-
-// Appends with the power cut after this many changes to the disk. `seed` picks what's lost.
-fn add_through_power_cut(
-  before: [Reading],
-  new: Reading,
-  changes: Int,
-  seed: Int,
-) -> List<Reading> {
-  Disk.power_loss_after = changes
-  is_confirmed = try_add(new)
-  Disk.restart(seed)
-  expect_kept(before, new, is_confirmed)
-}
-
-fn expect_appending_goes_on(before: [Reading]) {
-  add(sample(9))
-  Disk.restart(0)
-  expect read("log") == Contents { readings: before + [sample(9)], torn_end: none }
-}
-
-// This is more than a trim and an append make together, which the next test checks.
-const max_changes = 12
-
-test "the crash tests reach the end of an append" {
-  _ = start_log()
-  io.save("log", log_bytes() + record.header(4093, "torn".bytes) + "to".bytes)
-  Disk.power_loss_after = max_changes - 1
-  expect try_add(large(1))
-}
-
-test "a power cut at any step of creating a log" {
-  Disk.power_loss_after = each(0..max_changes)
-  is_confirmed = try_add(large(1))
-  Disk.restart(each(0..16))
-  expect_appending_goes_on(
-    if io.exists("log") or is_confirmed { expect_kept([], large(1), is_confirmed) } else { [] }
-  )
-}
-
-// A garbled signature can't be told from someone else's small file, and no reading was confirmed.
-test "a power cut that garbles a new log is survived, unless it hits the signature" {
-  Disk.garbles_torn_writes = true
-  Disk.power_loss_after = each(0..max_changes)
-  is_confirmed = try_add(large(1))
-  Disk.restart(each(0..24))
-  if not io.exists("log") and not is_confirmed { return }
-
-  found = log_bytes()
-  if found.size <= 8 and any i, byte in found { byte != 0 and byte != layout.signature[i] } {
-    expect not is_confirmed
-    expect add(sample(2)) fails Refused { at: 0, .. }
-  } else {
-    expect_appending_goes_on(expect_kept([], large(1), is_confirmed))
-  }
-}
-
-test "a log that was created through a link survives a power cut" {
-  io.make_folders("elsewhere")
-  file_details.make_symlink("elsewhere/real", "log")
-  io.sync_parent("log")
-  expect_appending_goes_on([])
-}
-
-test "a power cut at any step of an append" {
-  before = start_log()
-  Disk.garbles_torn_writes = each(false, true)
-  expect_appending_goes_on(
-    add_through_power_cut(before, large(1), each(0..max_changes), each(0..24))
-  )
-}
-
-test "a power cut at any step of trimming a torn record and appending another" {
-  before = start_log()
-  add(large(1))
-  io.save("log", log_bytes()[..log_bytes().size - 100])
-  Disk.garbles_torn_writes = each(false, true)
-  expect_appending_goes_on(
-    add_through_power_cut(before, large(2), each(0..max_changes), each(0..24))
-  )
-}
-
-// Does what a writer does that's killed after this many bytes of its record, before it syncs them.
-fn kill_writer_after(size: Size, new: Reading) {
-  var killed = io.open_appender("log")
-  (header, body) =
-    (record.header(killed.size, new.encode()), record.body(killed.size, new.encode()))
-  killed.add(header.first_items(size))
-  if size <= header.size { return }
-  killed.sync()
-  killed.add(body.first_items(size - header.size))
-}
-
-fn kill_writer_before_last_sync(new: Reading) {
-  kill_writer_after(Size(record.size_for(new.encode())), new)
-}
-
-test "a power cut after a killed writer left a whole record unsynced" {
-  before = start_log()
-  kill_writer_before_last_sync(large(1))
-  Disk.power_loss_after = each(0..max_changes)
-  is_confirmed = try_add(large(2))
-  Disk.restart(each(0..16))
-  found = read("log").readings
-  if is_confirmed or found != before {
-    _ = expect_kept(before + [large(1)], large(2), is_confirmed)
-  }
-
-  expect_appending_goes_on(found)
-}
-
-test "a power cut after a killed writer left its trim unsynced" {
-  before: List<Reading> = if each(false, true) { start_log() } else { [] }
-  _ = open("log")
-  end = log_bytes().size
-  kill_writer_after(100, large(1))
-  io.sync("log")
-  {
-    var killed = io.open_appender("log")
-    killed.cut_to(end + 8)
-    if each(false, true) {
-      killed.sync()
-      killed.cut_to(end)
-    }
-  }
-
-  expect_appending_goes_on(
-    add_through_power_cut(before, sample(2), each(0..max_changes), each(0..24))
-  )
-}
-
-test "a write, a cut or a sync that fails isn't confirmed, and spoils nothing later" {
-  before = start_log()
-  if each(false, true) {
-    io.save("log", log_bytes() + record.header(4093, "torn".bytes) + [1])
-  }
-
-  Fs.failing_changes = [each(0..max_changes)]
-  is_confirmed = try_add(large(1))
-  expect is_confirmed == not Fs.failing_changes.is_empty()
-  Fs.failing_changes = []
-  if each(false, true) { Disk.restart(each(0..8)) }
-  expect_appending_goes_on(expect_kept(before, large(1), is_confirmed))
-}
-
-// This is more than a trim and an append make together, counting opens, looks and reads.
-const max_calls = 80
-
-test "any one call that fails, even a read, loses nothing" {
-  before = start_log()
-  if each(false, true) {
-    io.save("log", log_bytes() + record.header(4093, "torn".bytes) + [1])
-  }
-
-  call = each(0..=max_calls)
-  Fs.failing_calls = [call]
-  is_confirmed = try_add(large(1))
-  if call == max_calls { expect is_confirmed and not Fs.failing_calls.is_empty() }
-  Fs.failing_calls = []
-  if each(false, true) { Disk.restart(0) }
-  expect_appending_goes_on(expect_kept(before, large(1), is_confirmed))
-}
-
-test "a full disk refuses the reading, and takes it once there's room" {
-  before = start_log()
-  Fs.free_bytes = each(0, 3, 8, 100)
-  expect add(large(1)) fails io.Error { reason: :full, .. }
-  expect read("log").readings == before
-  Fs.free_bytes = 1_000_000
-  expect_appending_goes_on(before)
-}
-
-type Crash { changes: Int where 0 <= it <= max_changes, seed: u16, is_large: Bool }
-type Crashes = List<Crash> where it.size <= 8
-
-test "one power cut after another" (crashes: Crashes, garbles: Bool) {
-  var kept = start_log()
-  Disk.garbles_torn_writes = garbles
-  for number, crash in crashes {
-    new = if crash.is_large { large(number) } else { sample(number) }
-    kept = add_through_power_cut(kept, new, crash.changes, crash.seed)
-  }
-
-  expect_appending_goes_on(kept)
-}
-
-// ## A disk that fails to save a record, which is then left in the file
-
-// The next add's sync is the one that fails. What it didn't save still reads back, from the cache.
-fn fail_to_save() {
-  Disk.failing_syncs = 1
-  expect add(sample(2)) fails io.Error { .. }
-  expect Disk.has_lost_writes()
-}
-
-// This is the last limit in README.md. Nothing can tell the unsaved record from a confirmed one.
-test "an unsaved record that a later add follows is refused after a restart, and nothing is cut" {
-  before = start_log()
-  kill_writer_before_last_sync(large(1))
-  fail_to_save()
-  later = each(sample(3), large(3))
-  expect open("log").append(later).count == 3
-  expect read("log").readings == before + [large(1), later]
-
-  cached = log_bytes()
-  seed = each(0..8)
-  Disk.restart(seed)
-  found = log_bytes()
-  if seed > 0 and found == cached { return }  // The disk saved it after all.
-
-  expect read("log") fails Refused { at: 4093, .. }
-  expect add(sample(4)) fails Refused { at: 4093, .. }
-  expect log_bytes() == found
-  expect parse(found[..4093]) == Contents { readings: before, torn_end: none }
-}
-
-// That limit needs no kill. Here the body's sync fails, and so does the cut that would undo it.
-test "a record that can be neither saved nor cut back is refused after a restart too" {
-  before = start_log()
-  Fs.failing_changes = [6, 0]
-  expect add(large(1)) fails io.Error { .. }
-  expect Disk.has_lost_writes()
-  expect open("log").append(sample(2)).count == 3
-
-  Disk.restart(0)
-  found = log_bytes()
-  expect add(sample(3)) fails Refused { at: 4093, .. }
-  expect log_bytes() == found
-  expect parse(found[..4093]) == Contents { readings: before, torn_end: none }
-}
-
-test "an unsaved record is trimmed, if the loss shows before the next add" {
-  before = start_log()
-  kill_writer_before_last_sync(large(1))
-  fail_to_save()
-  if each(false, true) { Disk.restart(0) } else { Disk.drop_cache() }
-  expect_appending_goes_on(before)
-}
-
-test "an unsaved part of a record is trimmed, and spoils nothing later" {
-  before = start_log()
-  kill_writer_after(each(3, 8, 4500), large(1))
-  Disk.failing_syncs = 1
-  expect add(sample(2)) fails io.Error { .. }
-  expect_appending_goes_on(before)
-}
-
-test "an unsaved signature is written again" {
-  {
-    var killed = io.open_appender("log")
-    killed.add(layout.signature)
-  }
-
-  Disk.failing_syncs = 1
-  if each(false, true) {
-    expect add(sample(2)) fails io.Error { .. }
-  } else {
-    expect io.sync("log") fails io.Error { .. }
-    expect Disk.has_lost_writes()
-  }
-
-  expect_appending_goes_on([])
-}
-
 // ## Salvage
+
+// This is more than a salvage makes, which the next test checks.
+const max_changes = 12
 
 test "a power cut at any step of a salvage leaves the new log absent or complete" {
   _ = add_with_name_sizes([5000, 1, 5000])
-  before = log_bytes()
+  before = read_log()
   Disk.garbles_torn_writes = each(false, true)
   changes = each(0..=max_changes)
   Disk.power_loss_after = changes
@@ -502,7 +204,7 @@ test "a power cut at any step of a salvage leaves the new log absent or complete
 
   Disk.restart(each(0..8))
   if is_confirmed or io.exists("new") { expect io.read("new") == before }
-  expect log_bytes() == before
+  expect read_log() == before
 }
 
 // Cuts the power during salvages to "new", until one leaves its hidden file. Returns that one's
@@ -524,12 +226,12 @@ fn leave_hidden_file() -> Text {
 test "what a killed salvage left isn't removed by salvaging it" {
   add(sample(1))
   name = leave_hidden_file()
-  io.save("./{name}", log_bytes())
+  io.save("./{name}", read_log())
   file_details.make_symlink(system.any_path(name), "link")
   path: Path = if each(false, true) { "link" } else { system.any_path(name) }
   expect salvage(path, "new") fails Leftover {}
   expect salvage(path, "log") fails io.Error { reason: :exists, .. }
-  expect io.read(path) == log_bytes()
+  expect io.read(path) == read_log()
 
   // Any other salvage to that name clears it away.
   expect salvage("log", "new").count == 1
@@ -654,7 +356,7 @@ test "after any damage, salvage agrees with a plain model" (harms: Harms) {
     if expected_faults.is_empty() { expect read("log") == read("new") and io.read("new") == file }
   }
 
-  expect log_bytes() == file
+  expect read_log() == file
 }
 
 // ## Export
@@ -758,7 +460,7 @@ test "a table isn't searched, even if its names look like readings" {
 
 test "no failed call lets an export replace a log" {
   add(sample(1))
-  before = log_bytes()
+  before = read_log()
   io.save("other", before)
   Fs.failing_calls = [each(0..=max_export_calls)]
   expect export("log", if each(false, true) { "log" } else { "other" }) fails _
