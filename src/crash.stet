@@ -1,7 +1,7 @@
 // What a crash can leave of a log, for proofs. None of this is built.
 //
 // `Disk` is all that's assumed of the disk. `Disk.keeps` is what the engine makes sure of before
-// each write and each cut, and storage_proofs.stet shows that a log opens from there.
+// each write and each cut, and reader_proofs.stet shows that a log opens from there.
 import ./layout
 import ./record
 

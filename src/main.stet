@@ -4,13 +4,14 @@ import io
 import time
 import ./faults { Fault }
 import ./messages { counted, warn }
+import ./reader
 import ./reading { Reading }
 import ./sheet
 import ./storage
 
 // Only the engine touches the log, so its claims cover every command.
 claim never uses files except [
-  storage.read,
+  reader.read,
   storage.open,
   storage.Writer.append,
   storage.salvage,
@@ -68,14 +69,14 @@ fn add(path: Path, new: Reading) {
 }
 
 fn list(path: Path) {
-  claim never uses files except [storage.read]
+  claim never uses files except [reader.read]
 
   // Line N is reading N.
   claim if succeeds {
-    any storage.read(from) returned contents { from == path and has_printed(contents.readings) }
+    any reader.read(from) returned contents { from == path and has_printed(contents.readings) }
   }
 
-  contents = storage.read(path)
+  contents = reader.read(path)
   for done, stored in contents.readings {
     invariant has_printed(contents.readings[..done])
 
@@ -85,7 +86,7 @@ fn list(path: Path) {
   warn_of_torn_end(contents)
 }
 
-fn warn_of_torn_end(contents: storage.Contents) {
+fn warn_of_torn_end(contents: reader.Contents) {
   if contents.torn_end is some(torn) { warn("the next add will trim {torn.describe()}") }
 }
 
@@ -95,17 +96,17 @@ spec fn has_printed(readings: [Reading]) -> Bool {
 }
 
 fn check(path: Path) {
-  claim never uses files except [storage.read]
+  claim never uses files except [reader.read]
 
   // It says nothing until the whole file has been accepted, and then gives the right count.
-  claim before Console.print(_) { storage.read(path) returned _ }
+  claim before Console.print(_) { reader.read(path) returned _ }
   claim if succeeds {
-    any storage.read(from) returned contents {
+    any reader.read(from) returned contents {
       from == path and Console.print("ok: {counted(contents.readings.size, "reading")}") called
     }
   }
 
-  contents = storage.read(path)
+  contents = reader.read(path)
   Console.print("ok: {counted(contents.readings.size, "reading")}")
   if contents.torn_end is some(torn) { Console.print("the next add will trim {torn.describe()}") }
 }
@@ -140,12 +141,12 @@ spec fn has_reported(faults: [Fault]) -> Bool {
 }
 
 fn print_table(path: Path) {
-  claim never uses files except [storage.read]
+  claim never uses files except [reader.read]
 
   // It prints the header and then each reading's row, and nothing unless the file is accepted.
   claim if fails { Console.print never called }
   claim if succeeds {
-    any storage.read(from) returned contents {
+    any reader.read(from) returned contents {
       from == path
         and has_printed_table(
           sheet.first_appearances(sheet.names_in(contents.readings)),
@@ -154,7 +155,7 @@ fn print_table(path: Path) {
     }
   }
 
-  contents = storage.read(path)
+  contents = reader.read(path)
   columns = sheet.Columns.of(contents.readings)
   Console.print(columns.header())
   for done, stored in contents.readings {
@@ -196,7 +197,7 @@ fn report(exit_code: u8, message: Str) -> u8 {
   exit_code
 }
 
-fn report_damage(name: Str, damage: storage.Refused) -> u8 {
+fn report_damage(name: Str, damage: reader.Refused) -> u8 {
   warn("{name} is damaged at byte {damage.at}: {damage.reason}. Nothing was changed.")
   report(1, "to copy its intact readings to a new log, run: tanklog {name} salvage NEW")
 }
@@ -242,7 +243,7 @@ fn main() -> u8 {
     }
   } catch e {
     return match e {
-      storage.Refused(damage) => report_damage(options.file.text(), damage)
+      reader.Refused(damage) => report_damage(options.file.text(), damage)
       storage.NothingToSalvage(_) =>
         report(1, "nothing to salvage: {options.file.text()} has no intact reading")
       storage.Leftover(_) =>

@@ -1,6 +1,4 @@
 // The storage engine: opens a log file, recovers it after a crash, and appends readings to it.
-part storage_proofs
-
 import file_details
 import file_trees
 import io
@@ -10,18 +8,10 @@ import ./intact
 import ./layout
 import ./messages { counted, try_to_warn }
 import ./output
+import ./reader { Contents, Refused, TornEnd, parse }
 import ./reading { Reading }
 import ./record
 import ./sheet
-
-// The file can't be opened, because of what's at this offset.
-pub data Refused { at: Size, reason: Text }
-
-// The reading takes more bytes than a record's length can count.
-pub data TooLarge {}
-
-// The warning of a trim couldn't be written, so nothing was trimmed.
-pub data CannotWarn {}
 
 // The file has no intact record.
 pub data NothingToSalvage {}
@@ -31,15 +21,6 @@ pub data Leftover {}
 
 // The file that a table would replace is a log.
 pub data WouldReplaceLog { name: Text }
-
-// The bytes at the end of a file that a crash left half-written.
-pub data TornEnd { at: Size, size: Size }
-
-pub fn TornEnd.describe(self) -> Text {
-  "a half-written end of {counted(@size, "byte")} at byte {@at}"
-}
-
-pub data Contents { readings: List<Reading>, torn_end: TornEnd? }
 
 // How many readings a salvage copied, and where it couldn't.
 pub data Salvaged { count: Size, faults: List<Fault> }
@@ -57,29 +38,6 @@ pub unique type Writer {
   claim @file.size == @file.contents(@found).size
   claim @count == @payloads.size
   claim every payload in @payloads { payload.size <= 0xffff_ffff }
-
-// Returns what a log holds, without changing it.
-pub fn read(path: Path) -> Contents {
-  claim never uses files except [files.read, io.File.lock]
-  claim before io.File.read_all(_, _) { io.File.lock returned _ }
-
-  // It returns or refuses just what `parse` does, given this file's bytes.
-  claim io.File.read_all.calls.size <= 1
-  claim if not fails io.Error(_) {
-    any io.File.read_all(file, _) returned bytes {
-      file.name == path.display()
-        and if succeeds {
-          parse(bytes) returns contents and contents == result
-        } else {
-          fails Refused(refusal) and parse(bytes) fails refusal
-        }
-    }
-  }
-
-  claim if fails io.Error(_) { io.File.read_all never returned _ }
-
-  parse(read_between_appends(path))
-}
 
 // Copies a file's intact readings into a new log, and returns once that's synced. The new log only
 // gets its name when it's complete, and only if nothing has that name.
@@ -124,7 +82,7 @@ pub fn salvage(path: Path, new_path: Path) -> Salvaged {
       and any io.File.read_all(_, _) returned bytes { intact.are_first_copies([], bytes) }
   }
 
-  bytes = read_between_appends(path)
+  bytes = reader.read_between_appends(path)
   copied = intact.without_duplicates(intact.find(bytes))
   if copied.is_empty() { fail NothingToSalvage {} }
 
@@ -146,17 +104,17 @@ pub fn export(path: Path, out: Path) -> Contents {
   // By then it has accepted this log, and found that what it holds is neither this log nor another.
   claim before output.Held.replace(held, _) {
     held.path == out
-      and read(path) returned _
+      and reader.read(path) returned _
       and io.is_same_file(path, out) returned false
       and last is_log(looked_at) returned false
       and identical(looked_at, held)
   }
 
   claim if succeeds {
-    any read(from) returned contents { from == path and contents == result }
+    any reader.read(from) returned contents { from == path and contents == result }
   }
 
-  contents = read(path)
+  contents = reader.read(path)
 
   // It goes round again if another command gets to `out` first.
   loop {
@@ -198,11 +156,8 @@ fn is_leftover(path: Path) -> Bool {
   file_trees.is_unfinished(target.cut_last('/').1 else target)
 }
 
-fn read_between_appends(path: Path) -> List<u8> {
-  file = io.open(path)
-  file.lock(shared: true)  // Without this, an append in progress would look like a crash.
-  file.read_all()
-}
+// The warning of a trim couldn't be written, so nothing was trimmed.
+pub data CannotWarn {}
 
 // Opens a log for appending, and creates it if it's missing. Nothing is written until the whole
 // file has been checked. A half-written end is trimmed, once a warning has been written.
@@ -321,6 +276,31 @@ pub fn open(path: Path) -> Writer {
   }
 }
 
+fn warn_of_trim(torn: TornEnd) {
+  if not try_to_warn("trimming {torn.describe()}") { fail CannotWarn {} }
+}
+
+// Starts a log that has at most its signature. Even a whole one is written again, since the disk
+// may have failed to save it. It would still read back, but a restart would lose it, and with it
+// every reading that's added behind it.
+fn write_signature(edit file: io.Appender) {
+  file.sync()  // Otherwise a header that a killed writer cut off could come back behind zeros.
+  file.cut_to(0)
+  file.add(layout.signature)
+}
+
+// Cuts off a half-written record: the body, and then the header. A power cut in the
+// middle of a single cut could leave the body behind a header of zeros, which would look like
+// damage.
+fn trim(edit file: io.Appender, torn: TornEnd) {
+  file.cut_to(torn.at + min(torn.size, record.header_size))
+  file.sync()
+  file.cut_to(torn.at)
+}
+
+// The reading takes more bytes than a record's length can count.
+pub data TooLarge {}
+
 // Appends a reading, and returns the writer once it's synced. If this fails, the reading may or may
 // not be in the log. The writer is gone then, so the only way on is to `open` it, which recovers.
 pub fn Writer.append(take self, new: Reading) -> Writer {
@@ -376,6 +356,8 @@ pub fn Writer.append(take self, new: Reading) -> Writer {
   Writer { file, count: @count + 1, found: @found, payloads: proof_only(payloads) }
 }
 
+// ## Terms for the claims above
+
 pub spec fn Writer.file_bytes(self) -> [u8] { @file.contents(@found) }
 
 // Whether this is reading `number`, counting from 1, of any log that opens and begins with `bytes`.
@@ -417,116 +399,17 @@ spec fn may_be(disk: crash.Disk, log: io.Appender) -> Bool {
     and (not is_synced() or disk == crash.synced(disk.bytes))
 }
 
-fn warn_of_trim(torn: TornEnd) {
-  if not try_to_warn("trimming {torn.describe()}") { fail CannotWarn {} }
-}
+proof fn last_keeps_its_place(written: [record.Payload], new: Reading) {
+  require written.size > 0, written[written.size - 1] == new.encode()
 
-// Starts a log that has at most its signature. Even a whole one is written again, since the disk
-// may have failed to save it. It would still read back, but a restart would lose it, and with it
-// every reading that's added behind it.
-fn write_signature(edit file: io.Appender) {
-  file.sync()  // Otherwise a header that a killed writer cut off could come back behind zeros.
-  file.cut_to(0)
-  file.add(layout.signature)
-}
+  claim is_always_at(layout.log_bytes(written, written.size), written.size, new)
 
-// Cuts off a half-written record: the body, and then the header. A power cut in the
-// middle of a single cut could leave the body behind a header of zeros, which would look like
-// damage.
-fn trim(edit file: io.Appender, torn: TornEnd) {
-  file.cut_to(torn.at + min(torn.size, record.header_size))
-  file.sync()
-  file.cut_to(torn.at)
-}
-
-// Returns what a file's bytes hold. storage_proofs.stet applies this to crashes and gaps.
-pub fn parse(bytes: [u8]) -> Contents fails Refused {
-  claim every written: List<record.Payload> {
-    whole = layout.log_bytes(written, written.size)
-    if succeeds and bytes.starts_with(whole) {
-      result.readings.size >= written.size
-        and (every i in 0..written.size { reading.decode(written[i]) == result.readings[i] })
-        and (result.torn_end is not some(torn) or torn.at >= whole.size)
+  prove every later: List<u8> {
+    if later.starts_with(layout.log_bytes(written, written.size))
+        and parse(later) returns contents {
+      contents.readings.get(written.size - 1) == new
     }
+  } by {
+    reading.reads_back(new)
   }
-
-  // Nothing is made up: the readings are just those of the records that the scan found.
-  claim if succeeds {
-    layout.scan(bytes) returns found
-      and are_stored_as(result.readings, found.payloads())
-      and result.is_torn_between(found.end, bytes.size)
-  }
-
-  // Take a file that begins with some readings, and has no more whole records. If the rest is
-  // half-written, it opens with just those readings. If not, it's refused just where they end.
-  claim every written: List<record.Payload> {
-    every readings: List<Reading> {
-      whole = layout.log_bytes(written, written.size)
-      if bytes.starts_with(whole) and are_stored_as(readings, written) {
-        match record.read(whole.size, bytes[whole.size..]) {
-          :whole(_) => true
-          :unfinished if not has_lost_bytes(bytes[whole.size..]) => succeeds
-            and result.readings == readings
-            and result.is_torn_between(whole.size, bytes.size)
-          else => fails Refused { at, .. } and at == whole.size
-        }
-      }
-    }
-  }
-
-  claim if not bytes.starts_with(layout.signature) {
-    if layout.is_torn_signature(bytes) {
-      succeeds and result.readings.is_empty() and result.is_torn_between(0, bytes.size)
-    } else {
-      fails Refused { at: 0, .. }
-    }
-  }
-
-  found = layout.scan(bytes) catch damage {
-    fail match damage {
-      :bad_signature => Refused { at: 0, reason: "it doesn't start with a tank log's signature" }
-      :bad_record(at, flaw) => Refused { at, reason: flaw.message }
-    }
-  }
-
-  var readings = List<Reading>()
-  for entry in found.entries {
-    // Its checksums are right, so it isn't half-written, even if it's the last.
-    stored = reading.decode(entry.payload)
-      else fail Refused { at: entry.at, reason: "a record doesn't hold a reading" }
-    readings.push(stored)
-  }
-
-  torn = bytes[found.end..]
-  if has_lost_bytes(torn) {
-    fail Refused { at: found.end, reason: "bytes are missing from a record" }
-  }
-
-  Contents {
-    readings,
-    torn_end: if torn.size > 0 { TornEnd { at: found.end, size: torn.size } } else { none },
-  }
-}
-
-// Whether these payloads hold these readings, one each and in order.
-pub spec fn are_stored_as(readings: [Reading], payloads: [[u8]]) -> Bool {
-  readings.size == payloads.size
-    and every i in 0..readings.size { reading.decode(payloads[i]) == readings[i] }
-}
-
-// Whether just the bytes from `from` up to `to` are reported as half-written.
-pub spec fn Contents.is_torn_between(self, from: Int, to: Int) -> Bool {
-  if @torn_end is some(torn) {
-    torn.at == from and torn.size == to - from and from < to
-  } else {
-    from == to
-  }
-}
-
-// If bytes go missing from inside a record, its length can reach past the records after it, and it
-// scans as unfinished. But what followed the gap has moved up, which no crash does.
-fn has_lost_bytes(torn: [u8]) -> Bool {
-  if torn.size <= record.header_size { return false }
-  size = record.payload_size(torn[..record.header_size])
-  reading.has_misplaced_edge(torn[record.header_size..], size)
 }

@@ -4,9 +4,10 @@ import io
 import system { FakeDisk }
 import unix { FakeStderr }
 import ./layout
+import ./reader { Contents, Refused, parse, read }
 import ./reading { Reading }
 import ./record
-import ./storage { Contents, Refused, open, parse, read }
+import ./storage { open }
 import ./testing/log_file { add, read_log }
 import ./testing/samples { large, sample }
 

@@ -1,7 +1,7 @@
 // What `parse`, and so every command, makes of a log after a crash or with a gap in it. In each
 // lemma, `settled` are the payloads of the earlier records, which hold `readings`. `next` is the
 // payload of the record after them, and `left` is what the file now holds.
-part of storage
+part of reader
 
 // Whatever a crash leaves, a log that opens has every settled reading, and at most one more.
 pub proof fn crash_loses_nothing(
@@ -110,21 +110,6 @@ pub proof fn salvaged_log_opens(damaged: [u8], copied: [intact.Record], log: [u8
     and contents.torn_end is none
 
   opens_with(payloads, payloads.filter_map(payload => reading.decode(payload)), log)
-}
-
-proof fn last_keeps_its_place(written: [record.Payload], new: Reading) {
-  require written.size > 0, written[written.size - 1] == new.encode()
-
-  claim is_always_at(layout.log_bytes(written, written.size), written.size, new)
-
-  prove every later: List<u8> {
-    if later.starts_with(layout.log_bytes(written, written.size))
-        and parse(later) returns contents {
-      contents.readings.get(written.size - 1) == new
-    }
-  } by {
-    reading.reads_back(new)
-  }
 }
 
 // Whether the bytes that a crash spoiled pass for something else: for another file in place of the
