@@ -2,6 +2,7 @@
 import cli
 import io
 import time
+import ./drafts
 import ./faults { Fault }
 import ./messages { counted, warn }
 import ./reader
@@ -246,7 +247,7 @@ fn main() -> u8 {
       reader.Refused(damage) => report_damage(options.file.text(), damage)
       storage.NothingToSalvage(_) =>
         report(1, "nothing to salvage: {options.file.text()} has no intact reading")
-      storage.Leftover(_) =>
+      drafts.SourceIsDraft(_) =>
         report(3, "{options.file.text()} was left by a save that didn't finish. Rename it first.")
       storage.WouldReplaceLog(log) =>
         report(3, "{log.name} is a tank log, so export won't replace it. Nothing was changed.")

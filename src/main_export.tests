@@ -190,7 +190,7 @@ test "a signature makes OUT a log, but a text that only quotes one doesn't" with
   })
 }
 
-test "export asks for a leftover to be renamed first, unless it only prints" with scenarios {
+test "export asks for a draft to be renamed first, unless it only prints" with scenarios {
   with_tool(() => {
     name = ".new.2138d5192571b731{each("", "-2")}.saving~"
     write_file(name, four_readings())
@@ -301,8 +301,7 @@ test "wherever an export is killed beside another, the next removes just what it
   })
 }
 
-test "export removes the numbered hidden files that overlapping exports used to leave"
-    with scenarios {
+test "export removes the numbered drafts that overlapping exports used to leave" with scenarios {
   with_tool(() => {
     others: List<Text> = [".new.2138d5192571b731-2.saving~", "log"]
     for name in others { write_file(name, four_readings()) }

@@ -165,7 +165,7 @@ test "salvage leaves anything that's at NEW alone, and says so even on a full di
   })
 }
 
-test "salvage asks for a leftover to be renamed first" with scenarios {
+test "salvage asks for a draft to be renamed first" with scenarios {
   with_tool(() => {
     add_both()
     name = ".new.2138d5192571b731.saving~"

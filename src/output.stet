@@ -10,8 +10,7 @@ import file_details
 import io
 import system { OpenFile }
 import tasks
-
-const drafts_to_clear = 8
+import ./drafts
 
 // `special` is a folder, a pipe or a device.
 pub type Occupant = nothing | file(io.File) | special
@@ -84,7 +83,7 @@ pub fn Held.replace(self, fill: fn(fn([u8]) fails io.Error) fails io.Error) -> B
     :failed(reason) => fail io.error(@path, reason)
   }
 
-  name = last_name(target)
+  name = system.raw_name_bytes(drafts.last_name(target))
   {
     draft = io.File.of(@wait_for_draft(folder, name), @path.display())
     @fill_and_publish(draft, fill) catch e {
@@ -93,7 +92,7 @@ pub fn Held.replace(self, fill: fn(fn([u8]) fails io.Error) fails io.Error) -> B
     }
 
     io.sync_parent(target)
-    clear_numbered_drafts(folder, name)
+    drafts.clear_numbered(folder, name)
   } catch e {
     if e.reason is :exists | :changed and @has_new_occupant() { return false }
     fail e
@@ -103,7 +102,11 @@ pub fn Held.replace(self, fill: fn(fn([u8]) fails io.Error) fails io.Error) -> B
 }
 
 spec fn is_target_name(name: [u8]) -> Bool {
-  any file_details.resolve_link(_) returned target { last_name(target) returned name }
+  any file_details.resolve_link(_) returned target {
+    any drafts.last_name(path) returned last {
+      path == target and name == system.raw_name_bytes(last)
+    }
+  }
 }
 
 fn Held.wait_for_draft(self, folder: OpenFile, name: [u8]) -> OpenFile {
@@ -149,25 +152,7 @@ fn Held.has_new_occupant(self) -> Bool {
   not (@occupant is :file(file) and file.stat().is_same_file(now))
 }
 
-// A save that overlaps another gets a numbered draft, as exports did in earlier releases, and only
-// a save that needs that number removes it. The program's limits don't let it list the folder. So
-// this makes several drafts at once, and drops them. The file is saved by now, so it never fails.
-fn clear_numbered_drafts(folder: OpenFile, name: [u8]) {
-  var drafts = List<OpenFile>()
-  while drafts.size < drafts_to_clear {
-    :ok(draft) = Disk.draft(folder, name, :any_file, none) else break
-    drafts.push(draft)
-  }
-
-  for draft in reverse drafts { _ = Disk.unlink(draft) }
-}
-
 // On a disk without locks there's no `add` to keep out, since it doesn't work there.
 fn lock(file: io.File, shared: Bool) {
   file.lock(shared: shared) catch io.Error { reason: :unsupported, .. } {}
-}
-
-fn last_name(path: Path) -> List<u8> {
-  whole = path.display()
-  system.raw_name_bytes(whole.cut_last('/').1 else whole)
 }

@@ -1,8 +1,8 @@
 // The storage engine: opens a log file, recovers it after a crash, and appends readings to it.
 import file_details
-import file_trees
 import io
 import ./crash
+import ./drafts
 import ./faults { Fault }
 import ./intact
 import ./layout
@@ -15,9 +15,6 @@ import ./sheet
 
 // The file has no intact record.
 pub data NothingToSalvage {}
-
-// The file to read is named like the hidden one that a killed salvage or export leaves.
-pub data Leftover {}
 
 // The file that a table would replace is a log.
 pub data WouldReplaceLog { name: Text }
@@ -87,7 +84,7 @@ pub fn salvage(path: Path, new_path: Path) -> Salvaged {
   if copied.is_empty() { fail NothingToSalvage {} }
 
   // A save removes what a killed one left, and that mustn't be the file that's being salvaged.
-  if is_leftover(path) and not io.exists(new_path) { fail Leftover {} }
+  if drafts.is_draft(path) and not io.exists(new_path) { fail drafts.SourceIsDraft {} }
 
   io.save_new(new_path, layout.build(copied.map(found => found.payload)))
   Salvaged { count: copied.size, faults: faults.locate(bytes, copied) }
@@ -118,10 +115,10 @@ pub fn export(path: Path, out: Path) -> Contents {
 
   // It goes round again if another command gets to `out` first.
   loop {
-    // The save mustn't destroy readings, by replacing a log or by clearing one away as a leftover.
+    // The save mustn't destroy readings, by replacing a log or by clearing one away as a draft.
     held = output.hold(out)
     if io.is_same_file(path, out) or is_log(held) { fail WouldReplaceLog { name: out.display() } }
-    if is_leftover(path) { fail Leftover {} }
+    if drafts.is_draft(path) { fail drafts.SourceIsDraft {} }
     if held.replace(add => write_table(contents.readings, add)) { return contents }
   }
 }
@@ -145,15 +142,6 @@ fn may_hold_reading(file: io.File) -> Bool {
   var lookout = reading.Lookout.new()
   file.read_with(piece => lookout.read(piece))
   lookout.has_seen_values
-}
-
-fn is_leftover(path: Path) -> Bool {
-  // Some links can be read through but not resolved, such as one to a pipe in /proc.
-  target = file_details.resolve_link(path).display() catch io.Error { reason: :denied, .. } {
-    path.display()
-  }
-
-  file_trees.is_unfinished(target.cut_last('/').1 else target)
 }
 
 // The warning of a trim couldn't be written, so nothing was trimmed.

@@ -107,9 +107,8 @@ test "a power cut at any step of a salvage leaves the new log absent or complete
   expect read_log() == before
 }
 
-// Cuts the power during salvages to "new", until one leaves its hidden file. Returns that one's
-// name.
-fn leave_hidden_file() -> Text {
+// Cuts the power during salvages to "new", until one leaves its draft. Returns that one's name.
+fn leave_draft() -> Text {
   for changes in 0..max_changes {
     for seed in 0..8 {
       io.remove("new")
@@ -120,16 +119,16 @@ fn leave_hidden_file() -> Text {
     }
   }
 
-  panic("no power cut left a hidden file")
+  panic("no power cut left a draft")
 }
 
 test "what a killed salvage left isn't removed by salvaging it" {
   add(sample(1))
-  name = leave_hidden_file()
+  name = leave_draft()
   io.save("./{name}", read_log())
   file_details.make_symlink(system.any_path(name), "link")
   path: Path = if each(false, true) { "link" } else { system.any_path(name) }
-  expect salvage(path, "new") fails Leftover {}
+  expect salvage(path, "new") fails drafts.SourceIsDraft {}
   expect salvage(path, "log") fails io.Error { reason: :exists, .. }
   expect io.read(path) == read_log()
 
