@@ -7,6 +7,7 @@ import ./faults { Fault }
 import ./messages { counted, warn }
 import ./reader
 import ./reading { Reading }
+import ./salvage
 import ./sheet
 import ./storage
 
@@ -15,7 +16,7 @@ claim never uses files except [
   reader.read,
   storage.open,
   storage.Writer.append,
-  storage.salvage,
+  salvage.to_new_log,
   storage.export,
 ]
 
@@ -112,21 +113,21 @@ fn check(path: Path) {
   if contents.torn_end is some(torn) { Console.print("the next add will trim {torn.describe()}") }
 }
 
-fn salvage(path: Path, new_path: Path) {
-  claim never uses files except [storage.salvage]
+fn salvage_log(path: Path, new_path: Path) {
+  claim never uses files except [salvage.to_new_log]
 
   // It says nothing until the new log is synced, and then gives each fault and the total.
-  claim before Console.print(_) { storage.salvage(path, new_path) returned _ }
-  claim storage.salvage.calls.size == 1
+  claim before Console.print(_) { salvage.to_new_log(path, new_path) returned _ }
+  claim salvage.to_new_log.calls.size == 1
   claim if fails { Console.print never called }
-  claim every storage.salvage(_, _) returned salvaged {
+  claim every salvage.to_new_log(_, _) returned salvaged {
     Console.print.calls.size == salvaged.faults.size + 1
       and has_reported(salvaged.faults)
       and Console.print.calls[salvaged.faults.size].args.t
         == "salvaged {counted(salvaged.count, "reading")}"
   }
 
-  salvaged = storage.salvage(path, new_path)
+  salvaged = salvage.to_new_log(path, new_path)
   for done, fault in salvaged.faults {
     invariant Console.print.calls.size == done and has_reported(salvaged.faults[..done])
 
@@ -210,7 +211,7 @@ fn main() -> u8 {
   }
 
   // Only `salvage` makes a new one.
-  claim before storage.salvage(_, _) {
+  claim before salvage.to_new_log(_, _) {
     any cli.read<Options>(_) returned options { options.command is :salvage(_) }
   }
 
@@ -225,7 +226,7 @@ fn main() -> u8 {
       :add(_, _, _) => add returned _
       :list => list returned _
       :check => check returned _
-      :salvage(_) => salvage returned _
+      :salvage(_) => salvage_log returned _
       :export(none) => print_table returned _
       :export(some(_)) => save_table returned _
     }
@@ -238,14 +239,14 @@ fn main() -> u8 {
       :add(tank, words, add_options) => add(path, new_reading(tank, words, add_options))
       :list => list(path)
       :check => check(path)
-      :salvage(new) => salvage(path, new.path())
+      :salvage(new) => salvage_log(path, new.path())
       :export(none) => print_table(path)
       :export(some(out)) => save_table(path, out.path())
     }
   } catch e {
     return match e {
       reader.Refused(damage) => report_damage(options.file.text(), damage)
-      storage.NothingToSalvage(_) =>
+      salvage.NothingToSalvage(_) =>
         report(1, "nothing to salvage: {options.file.text()} has no intact reading")
       drafts.SourceIsDraft(_) =>
         report(3, "{options.file.text()} was left by a save that didn't finish. Rename it first.")
