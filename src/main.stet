@@ -3,6 +3,7 @@ import cli
 import io
 import time
 import ./drafts
+import ./export
 import ./faults { Fault }
 import ./messages { counted, warn }
 import ./reader
@@ -17,7 +18,7 @@ claim never uses files except [
   storage.open,
   storage.Writer.append,
   salvage.to_new_log,
-  storage.export,
+  export.to_file,
 ]
 
 // Keeps water chemistry readings in a log that survives crashes.
@@ -178,18 +179,18 @@ spec fn has_printed_table(names: [[u8]], readings: [Reading]) -> Bool {
 }
 
 fn save_table(path: Path, out: Path) {
-  claim never uses files except [storage.export]
+  claim never uses files except [export.to_file]
 
   // It says nothing until the table is saved, and then just how many readings that has.
   claim before Console.print(line) {
-    any storage.export(from, to) returned contents {
+    any export.to_file(from, to) returned contents {
       from == path and to == out and line == "exported {counted(contents.readings.size, "reading")}"
     }
   }
 
   claim Console.print.calls.size == if succeeds { 1 } else { 0 }
 
-  contents = storage.export(path, out)
+  contents = export.to_file(path, out)
   Console.print("exported {counted(contents.readings.size, "reading")}")
   warn_of_torn_end(contents)
 }
@@ -216,7 +217,7 @@ fn main() -> u8 {
   }
 
   // Only `export` with an OUT replaces a file.
-  claim before storage.export(_, _) {
+  claim before export.to_file(_, _) {
     any cli.read<Options>(_) returned options { options.command is :export(some(_)) }
   }
 
@@ -250,7 +251,7 @@ fn main() -> u8 {
         report(1, "nothing to salvage: {options.file.text()} has no intact reading")
       drafts.SourceIsDraft(_) =>
         report(3, "{options.file.text()} was left by a save that didn't finish. Rename it first.")
-      storage.WouldReplaceLog(log) =>
+      export.WouldReplaceLog(log) =>
         report(3, "{log.name} is a tank log, so export won't replace it. Nothing was changed.")
       storage.CannotWarn(_) => 3  // There's nowhere to say why.
       BadReading(bad) => report(2, bad.message)
