@@ -8,6 +8,7 @@ import ./output
 import ./reader { Contents }
 import ./reading { Reading }
 import ./sheet
+import ./stored_form
 
 // The file that a table would replace is a log.
 pub data WouldReplaceLog { name: Text }
@@ -61,7 +62,7 @@ fn is_log(held: output.Held) -> Bool {
 
 // This spares a table salvage's search, which needs it all in memory and can be slow on long text.
 fn may_hold_reading(file: io.File) -> Bool {
-  var lookout = reading.Lookout.new()
+  var lookout = stored_form.Lookout.new()
   file.read_with(piece => lookout.read(piece))
   lookout.has_seen_values
 }

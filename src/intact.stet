@@ -3,6 +3,7 @@ must not panic
 
 import ./reading
 import ./record
+import ./stored_form
 
 // An intact record. It starts at offset `at`, and was written at `origin`, modulo 2^32.
 pub data Record { at: Size, origin: u32, payload: [u8] }
@@ -26,7 +27,7 @@ pub spec fn are_first_copies(copied: [Record], file: [u8]) -> Bool {
     and are_in_order(copied)
     and are_distinct(copied)
     and every wanted: Record {
-      if wanted.is_intact_in(file) and reading.looks_like_json(wanted.payload) {
+      if wanted.is_intact_in(file) and stored_form.looks_like_json(wanted.payload) {
         has_copy_of(copied, wanted)
       }
     }
@@ -57,7 +58,9 @@ spec fn are_same(a: Record, b: Record) -> Bool { a.origin == b.origin and a.payl
 pub fn find(file: [u8]) -> List<Record> {
   claim are_in_order(result) and every next in result { next.is_intact_in(file) }
   claim every wanted: Record {
-    if wanted.is_intact_in(file) and reading.looks_like_json(wanted.payload) { result.has(wanted) }
+    if wanted.is_intact_in(file) and stored_form.looks_like_json(wanted.payload) {
+      result.has(wanted)
+    }
   }
 
   var found = List<Record>(), text_end: Size = 0
@@ -66,7 +69,9 @@ pub fn find(file: [u8]) -> List<Record> {
     invariant are_in_order(found)
       and every next in found { next.is_intact_in(file) and next.at < at }
     invariant every wanted: Record {
-      if wanted.at < at and wanted.is_intact_in(file) and reading.looks_like_json(wanted.payload) {
+      if wanted.at < at
+          and wanted.is_intact_in(file)
+          and stored_form.looks_like_json(wanted.payload) {
         found.has(wanted)
       }
     }
@@ -80,7 +85,9 @@ pub fn find(file: [u8]) -> List<Record> {
       if wanted.at == at and wanted.is_intact_in(file) { wanted.payload == file[start..end] }
     }
 
-    if end <= text_end and reading.has_braces(file[start..end]) and read(file, at) is some(next) {
+    if end <= text_end
+        and stored_form.has_braces(file[start..end])
+        and read(file, at) is some(next) {
       found.push(next)
     }
   }
@@ -114,7 +121,7 @@ pub fn without_duplicates(records: [Record]) -> List<Record> {
 fn next_stray_byte(file: [u8], from: Size) -> Size {
   require from <= file.size
 
-  from + (file[from..].find_in(reading.stray_bytes) else file.size - from)
+  from + (file[from..].find_in(stored_form.stray_bytes) else file.size - from)
 }
 
 // Returns the record that starts at this offset, if it's intact.

@@ -8,6 +8,7 @@ import ./layout
 import ./messages { counted }
 import ./reading { Reading }
 import ./record
+import ./stored_form
 
 // The bytes at the end of a file that a crash left half-written.
 pub data TornEnd { at: Size, size: Size }
@@ -139,5 +140,5 @@ pub spec fn Contents.is_torn_between(self, from: Int, to: Int) -> Bool {
 fn has_lost_bytes(torn: [u8]) -> Bool {
   if torn.size <= record.header_size { return false }
   size = record.payload_size(torn[..record.header_size])
-  reading.has_misplaced_edge(torn[record.header_size..], size)
+  stored_form.has_misplaced_edge(torn[record.header_size..], size)
 }

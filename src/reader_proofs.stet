@@ -56,7 +56,7 @@ pub proof fn lost_bytes_are_no_fluke(settled: [record.Payload], next: record.Pay
 
   require left.size <= meant.size, left.size <= 8 or left.starts_with(layout.signature)
   require every i, byte in left { byte == meant[i] or byte == 0 }
-  require not reading.shows_misplaced_edge(record.sealed(whole.size, next), next.size)
+  require not stored_form.shows_misplaced_edge(record.sealed(whole.size, next), next.size)
 
   claim if is_fluke(settled, next, left) {
     left.size == meant.size
@@ -65,7 +65,7 @@ pub proof fn lost_bytes_are_no_fluke(settled: [record.Payload], next: record.Pay
   }
 
   layout.log_only_grows(settled, 0, settled.size)
-  reading.zeros_make_no_edge(
+  stored_form.zeros_make_no_edge(
     record.sealed(whole.size, next),
     left[min(whole.size + 8, left.size)..],
     next.size,
@@ -88,14 +88,14 @@ pub proof fn gap_is_refused(
 
   spec body = left[whole.size + 8..]
 
-  require (position > 0 and reading.starts_reading(body, position))
-    or (position != next.size and reading.ends_reading(body, position))
+  require (position > 0 and stored_form.starts_reading(body, position))
+    or (position != next.size and stored_form.ends_reading(body, position))
 
   // The exception is a checksum that matches all the same.
   claim body.starts_with(record.sealed(whole.size, body.first_items(next.size)))
     or (parse(left) fails Refused { at, .. } and at == whole.size)
 
-  prove reading.shows_misplaced_edge(body, next.size)
+  prove stored_form.shows_misplaced_edge(body, next.size)
 }
 
 // The log that a salvage writes opens with all the readings that it copied, and nothing else.
@@ -118,7 +118,7 @@ spec fn is_fluke(settled: [[u8]], next: [u8], left: [u8]) -> Bool {
   if not left.starts_with(layout.signature) { return not layout.is_torn_signature(left) }
   at = layout.log_bytes(settled, settled.size).size
   body = left[min(at + 8, left.size)..]
-  reading.shows_misplaced_edge(body, next.size) or has_false_checksum(at, next, body)
+  stored_form.shows_misplaced_edge(body, next.size) or has_false_checksum(at, next, body)
 }
 
 spec fn has_false_checksum(at: Int, next: [u8], body: [u8]) -> Bool {

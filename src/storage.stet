@@ -7,6 +7,7 @@ import ./messages { try_to_warn }
 import ./reader { Refused, TornEnd, parse }
 import ./reading { Reading }
 import ./record
+import ./stored_form
 
 // A log that's open for appending. Every other reader and writer waits until it's dropped.
 pub unique type Writer {
@@ -197,7 +198,7 @@ pub fn Writer.append(take self, new: Reading) -> Writer {
 
   // No record is begun that would look like damage if it were cut short.
   claim before io.Appender.add(_, _) {
-    not reading.shows_misplaced_edge(record.sealed(@file.size, new.encode()), new.encode().size)
+    not stored_form.shows_misplaced_edge(record.sealed(@file.size, new.encode()), new.encode().size)
   }
 
   payload = record.Payload.of(new.encode()) else fail TooLarge {}
@@ -208,7 +209,7 @@ pub fn Writer.append(take self, new: Reading) -> Writer {
   var file = take @file
   at = file.size
   body = record.body(at, payload)
-  if reading.has_misplaced_edge(body, payload.size) {
+  if stored_form.has_misplaced_edge(body, payload.size) {
     panic("this reading would look like damage if a crash tore it")
   }
 
