@@ -13,6 +13,16 @@ test "a file that takes the name during a save stays, and the draft goes" {
   expect io.read_text("out") == "newcomer" and io.list_names(".") == ["out"]
 }
 
+test "a name that changes and at once changes back fails the save, and the draft goes" {
+  io.save("out", "old")
+  expect hold("out").replace(add => {
+    add("table")
+    FileInfo.stat.answer_next(:failed(:missing))
+  }) fails io.Error { reason: :changed, .. }
+
+  expect io.read_text("out") == "old" and io.list_names(".") == ["out"]
+}
+
 test "no add can begin on a file that's held" {
   io.save("out", "")
   held = hold("out")
