@@ -18,8 +18,8 @@ pub data WouldReplaceLog { name: Text }
 pub fn to_file(path: Path, out: Path) -> Contents {
   // Its only write is one save of `out`, and it succeeds only if that did.
   claim never uses files except [files.read, io.File.lock, output.Held.replace]
-  claim before output.Held.replace(_, _) { output.Held.replace never returned true }
-  claim if succeeds { output.Held.replace returned true }
+  claim before output.Held.replace(_, _) { output.Held.replace never returned :saved }
+  claim if succeeds { output.Held.replace returned :saved }
 
   // By then it has accepted this log, and found that what it holds is neither this log nor another.
   claim before output.Held.replace(held, _) {
@@ -42,7 +42,7 @@ pub fn to_file(path: Path, out: Path) -> Contents {
     held = output.hold(out)
     if io.is_same_file(path, out) or is_log(held) { fail WouldReplaceLog { name: out.display() } }
     if drafts.is_draft(path) { fail drafts.SourceIsDraft {} }
-    if held.replace(add => write_table(contents.readings, add)) { return contents }
+    if held.replace(add => write_table(contents.readings, add)) is :saved { return contents }
   }
 }
 

@@ -27,9 +27,11 @@ pub fn hold(path: Path) -> Held {
   Held { path, occupant: :file(file) }
 }
 
-// Saves what `fill` adds, all or nothing, and returns true once that's synced. Returns false, and
-// changes nothing, if the name has got another occupant.
-pub fn Held.replace(self, fill: fn(fn([u8]) fails io.Error) fails io.Error) -> Bool {
+// `lost_race` means that the name has got another occupant, and so nothing was changed.
+pub type Outcome = saved | lost_race
+
+// Saves what `fill` adds, all or nothing, and returns `saved` once that's synced.
+pub fn Held.replace(self, fill: fn(fn([u8]) fails io.Error) fails io.Error) -> Outcome {
   // It takes only a save's steps, and only for the file that this name leads to.
   claim never uses files except [
     files.read,
@@ -67,38 +69,21 @@ pub fn Held.replace(self, fill: fn(fn([u8]) fails io.Error) fails io.Error) -> B
   }
 
   // It reports a file as saved only once that has its name, and the name is synced.
-  claim if succeeds and result and @occupant is not :special {
-    Held.fill_and_publish returned _
+  claim if succeeds and result is :saved and @occupant is not :special {
+    Held.fill_and_publish returned :saved
       and after Held.fill_and_publish(_, _, _) returned _ { io.sync_parent returned _ }
   }
 
-  if @occupant is :special {
-    io.save_with(@path, fill)  // This refuses all of them but /dev/null.
-    return true
-  }
-
-  target = file_details.resolve_link(@path)
-  folder = match Disk.open_to_change(:path(target)) {
-    :ok(opened) => opened
-    :failed(reason) => fail io.error(@path, reason)
-  }
-
-  name = system.raw_name_bytes(drafts.last_name(target))
-  {
-    draft = io.File.of(@wait_for_draft(folder, name), @path.display())
-    @fill_and_publish(draft, fill) catch e {
-      _ = Disk.unlink(draft.handle)
-      fail e
+  match @occupant {
+    :nothing | :file(_) => @save_through_draft(fill) catch e {
+      // The disk may be the first to notice a new file, and refuse the draft or its rename.
+      if e.reason is :exists and @has_new_occupant() { :lost_race } else { fail e }
     }
-
-    io.sync_parent(target)
-    drafts.clear_numbered(folder, name)
-  } catch e {
-    if e.reason is :exists | :changed and @has_new_occupant() { return false }
-    fail e
+    :special => {
+      io.save_with(@path, fill)  // This refuses all of them but /dev/null.
+      :saved
+    }
   }
-
-  true
 }
 
 spec fn is_target_name(name: [u8]) -> Bool {
@@ -107,6 +92,31 @@ spec fn is_target_name(name: [u8]) -> Bool {
       path == target and name == system.raw_name_bytes(last)
     }
   }
+}
+
+fn Held.save_through_draft(self, fill: fn(fn([u8]) fails io.Error) fails io.Error) -> Outcome {
+  target = file_details.resolve_link(@path)
+  folder = match Disk.open_to_change(:path(target)) {
+    :ok(opened) => opened
+    :failed(reason) => fail io.error(@path, reason)
+  }
+
+  name = system.raw_name_bytes(drafts.last_name(target))
+  draft = io.File.of(@wait_for_draft(folder, name), @path.display())
+  outcome = @fill_and_publish(draft, fill) catch e {
+    _ = Disk.unlink(draft.handle)
+    fail e
+  }
+
+  match outcome {
+    :saved => {
+      io.sync_parent(target)
+      drafts.clear_numbered(folder, name)
+    }
+    :lost_race => @give_way(draft)
+  }
+
+  outcome
 }
 
 fn Held.wait_for_draft(self, folder: OpenFile, name: [u8]) -> OpenFile {
@@ -120,7 +130,11 @@ fn Held.wait_for_draft(self, folder: OpenFile, name: [u8]) -> OpenFile {
   }
 }
 
-fn Held.fill_and_publish(self, draft: io.File, fill: fn(fn([u8]) fails io.Error) fails io.Error) {
+fn Held.fill_and_publish(
+  self,
+  draft: io.File,
+  fill: fn(fn([u8]) fails io.Error) fails io.Error,
+) -> Outcome {
   // The draft gets the name only when it's complete and synced, and the occupant is still the same.
   claim before Disk.publish(_, _, _) {
     file_changes.write_from returned _
@@ -128,23 +142,35 @@ fn Held.fill_and_publish(self, draft: io.File, fill: fn(fn([u8]) fails io.Error)
       and (after io.File.sync(_) returned _ { Held.has_new_occupant returned false })
   }
 
-  claim if succeeds { Disk.publish returned :done }
+  claim if succeeds {
+    match result {
+      :saved => Disk.publish returned :done
+      :lost_race => Disk.publish never called
+    }
+  }
 
   // The command whose turn came before may have replaced it.
-  if @has_new_occupant() { fail draft.error(:changed) }
+  if @has_new_occupant() { return :lost_race }
 
   file_changes.write_from(draft, 0, writer => fill(bytes => writer.add(bytes)))
   draft.sync()
 
   // No lock stops someone from moving the file away, and an `add` from starting a log in its place.
-  if @has_new_occupant() { fail draft.error(:changed) }
+  if @has_new_occupant() { return :lost_race }
 
   lock(draft, shared: false)  // The next export then waits until this one has cleared up.
   match Disk.publish(draft.handle, even_if_canceled: false, stays_open: true) {
-    :done => {}
+    :done => :saved
     :failed(reason) => fail draft.error(reason)
     else => fail draft.error(:other)
   }
+}
+
+// Leaves the name to its new occupant. No command puts a name back as it was, so if that has
+// happened, some other program is changing it, and the save fails.
+fn Held.give_way(self, draft: io.File) {
+  _ = Disk.unlink(draft.handle)
+  if not @has_new_occupant() { fail draft.error(:changed) }
 }
 
 fn Held.has_new_occupant(self) -> Bool {

@@ -5,10 +5,10 @@ with Fs, Disk, FileInfo, FileControl = FakeDisk.new()
 test "a file that takes the name during a save stays, and the draft goes" {
   if each(false, true) { io.save("out", "old") }
   io.save("other", "newcomer")
-  expect not hold("out").replace(add => {
+  expect hold("out").replace(add => {
     add("table")
     io.rename("other", "out")
-  })
+  }) == :lost_race
 
   expect io.read_text("out") == "newcomer" and io.list_names(".") == ["out"]
 }
@@ -27,5 +27,5 @@ test "no add can begin on a file that's held" {
   io.save("out", "")
   held = hold("out")
   expect io.open_appender("out", wait: 1s) fails io.Error { reason: :busy, .. }
-  expect held.replace(add => add("table")) and io.read_text("out") == "table"
+  expect held.replace(add => add("table")) == :saved and io.read_text("out") == "table"
 }
