@@ -25,8 +25,9 @@ pub spec fn Disk.after_cut(self, size: Int) -> Disk {
   Disk { bytes: @bytes.first_items(size), stable: min(@stable, size), reach: @reach }
 }
 
-// Whether the records of `settled` are safe, and a crash can tear only the one for `next`. Its body
-// may only be there once its header is safe too. A new log has nothing but its signature to tear.
+// Whether the records of `settled` are safe, and a crash can spoil only the one for `next`. Its
+// body may only be there once its header is safe too. A new log has nothing but its signature to
+// spoil.
 pub spec fn Disk.keeps(self, settled: [[u8]], next: [u8]) -> Bool {
   whole = layout.log_bytes(settled, settled.size)
   is_new = settled.is_empty() and @reach <= 8

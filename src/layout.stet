@@ -27,13 +27,13 @@ pub fn scan(file: [u8]) -> Scan fails Damage {
     }
   }
 
-  // If an unfinished record follows them, it is accepted, and ends just there. If a damaged one
+  // If a half-written record follows them, it is accepted, and ends just there. If a damaged one
   // does, it's refused just there. record_proofs.stet says which records those are.
   claim every written: List<record.Payload> {
     end = log_bytes(written, written.size).size
     if file.starts_with(log_bytes(written, written.size)) {
       match record.read(end, file[end..]) {
-        :unfinished => succeeds and result.end == end and result.entries.size == written.size
+        :half_written => succeeds and result.end == end and result.entries.size == written.size
         :damaged(_) => fails :bad_record(position, _) and position == end
         :whole(_) => true
       }
@@ -45,11 +45,11 @@ pub fn scan(file: [u8]) -> Scan fails Damage {
     file[..result.end] == log_bytes(result.payloads(), result.entries.size)
       and (every entry in result.entries { entry.payload.size <= 0xffff_ffff })
       and (every i, entry in result.entries { entry.at == log_bytes(result.payloads(), i).size })
-      and record.read(result.end, file[result.end..]) is :unfinished
+      and record.read(result.end, file[result.end..]) is :half_written
   }
 
   claim if not file.starts_with(signature) {
-    if is_torn_signature(file) {
+    if is_half_written_signature_spec(file) {
       succeeds and result.end == 0 and result.entries.is_empty()
     } else {
       fails :bad_signature
@@ -63,7 +63,7 @@ pub fn scan(file: [u8]) -> Scan fails Damage {
   }
 
   if not file.starts_with(signature) {
-    if is_unfinished_signature(file) { return Scan { entries: [], end: 0 } }
+    if is_half_written_signature(file) { return Scan { entries: [], end: 0 } }
     fail :bad_signature
   }
 
@@ -106,7 +106,7 @@ pub fn scan(file: [u8]) -> Scan fails Damage {
           later_payloads_are_ignored(payloads, payloads_of(entries), count)
         }
       }
-      :unfinished => return Scan { entries, end: at }
+      :half_written => return Scan { entries, end: at }
       :damaged(flaw) => fail :bad_record(at, flaw)
     }
   }
@@ -129,12 +129,12 @@ pub fn build(payloads: [[u8]]) -> List<u8> {
 
 // A crash while a log is created can leave part of the signature, with zeros for what was lost.
 // Any other small file is someone else's, and mustn't be trimmed.
-fn is_unfinished_signature(file: [u8]) -> Bool {
+fn is_half_written_signature(file: [u8]) -> Bool {
   file.size <= signature.size
     and every i in 0..file.size { file[i] == signature[i] or file[i] == 0 }
 }
 
-pub spec fn is_torn_signature(file: [u8]) -> Bool {
+pub spec fn is_half_written_signature_spec(file: [u8]) -> Bool {
   file.size <= 8 and every i, byte in file { byte == 0 or byte == "TANKLOG1".bytes[i] }
 }
 

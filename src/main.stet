@@ -86,11 +86,11 @@ fn list(path: Path) {
     Console.print(stored.line())
   }
 
-  warn_of_torn_end(contents)
+  warn_of_half_written_end(contents)
 }
 
-fn warn_of_torn_end(contents: reader.Contents) {
-  if contents.torn_end is some(torn) { warn("the next add will trim {torn.describe()}") }
+fn warn_of_half_written_end(contents: reader.Contents) {
+  if contents.half_written_end is some(end) { warn("the next add will trim {end.describe()}") }
 }
 
 spec fn has_printed(readings: [Reading]) -> Bool {
@@ -111,7 +111,9 @@ fn check(path: Path) {
 
   contents = reader.read(path)
   Console.print("ok: {counted(contents.readings.size, "reading")}")
-  if contents.torn_end is some(torn) { Console.print("the next add will trim {torn.describe()}") }
+  if contents.half_written_end is some(end) {
+    Console.print("the next add will trim {end.describe()}")
+  }
 }
 
 fn salvage_log(path: Path, new_path: Path) {
@@ -167,7 +169,7 @@ fn print_table(path: Path) {
     Console.print(columns.row(stored))
   }
 
-  warn_of_torn_end(contents)
+  warn_of_half_written_end(contents)
 }
 
 spec fn has_printed_table(names: [[u8]], readings: [Reading]) -> Bool {
@@ -192,7 +194,7 @@ fn save_table(path: Path, out: Path) {
 
   contents = export.to_file(path, out)
   Console.print("exported {counted(contents.readings.size, "reading")}")
-  warn_of_torn_end(contents)
+  warn_of_half_written_end(contents)
 }
 
 fn report(exit_code: u8, message: Str) -> u8 {

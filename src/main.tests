@@ -32,14 +32,14 @@ test "a reading with no time is taken now" with scenarios {
 test "list and check report a half-written end, and add trims it" with scenarios {
   with_tool(() => {
     add_both()
-    torn = copy read_log()[..second_at + 20]
-    write_file("log", torn)
+    cut_short = copy read_log()[..second_at + 20]
+    write_file("log", cut_short)
     end = "a half-written end of 20 bytes at byte {second_at}\n"
     expect run_command("log list")
       == CommandResult { stdout: reef_line, stderr: "tanklog: the next add will trim {end}" }
     expect run_command("log check")
       == CommandResult { stdout: "ok: 1 reading\nthe next add will trim {end}" }
-    expect read_log() == torn
+    expect read_log() == cut_short
 
     expect run_command(add_pond)
       == CommandResult { stdout: "synced reading 2\n", stderr: "tanklog: trimming {end}" }
@@ -153,26 +153,26 @@ test "a missing log is an error, and not an empty one" with scenarios {
 
 // ## Crashes, and commands that run at once
 
-type Start = no_file | whole_log | torn_header | torn_body
+type Start = no_file | whole_log | half_written_header | half_written_body
 
 fn prepare(start: Start) {
   if start is :no_file { return }
   add_both()
-  if start is :torn_header { write_file("log", read_log()[..second_at + 3]) }
-  if start is :torn_body { write_file("log", read_log()[..second_at + 30]) }
+  if start is :half_written_header { write_file("log", read_log()[..second_at + 3]) }
+  if start is :half_written_body { write_file("log", read_log()[..second_at + 30]) }
 }
 
 test "whatever fails, an add is all or nothing, and lasts once it's confirmed" with scenarios {
   set_time_limit(120s)
   with_tool(() => {
-    prepare(each(Start.whole_log, Start.torn_header, Start.torn_body))
+    prepare(each(Start.whole_log, Start.half_written_header, Start.half_written_body))
     check_all_or_nothing(add_pond, reads: ["log list"])
   })
 }
 
 test "whatever fails, an add has warned of all that it cut off" with scenarios {
   with_tool(() => {
-    prepare(each(Start.torn_header, Start.torn_body))
+    prepare(each(Start.half_written_header, Start.half_written_body))
     before = read_log()
     result = simulate(() => run_command(add_reef))
     expect read_log().starts_with(before)
@@ -193,7 +193,7 @@ test "whatever fails while a log is created, adding goes on" with scenarios {
 test "two commands at once act as if one ran after the other" with scenarios {
   set_time_limit(120s)
   with_tool(() => {
-    prepare(each(Start.whole_log, Start.torn_body))
+    prepare(each(Start.whole_log, Start.half_written_body))
     (first, second) = each((add_reef, add_pond), (add_reef, "log check"), ("log check", add_reef))
     check_concurrent(first, second, reads: ["log list"])
   })
@@ -201,7 +201,7 @@ test "two commands at once act as if one ran after the other" with scenarios {
 
 test "three writers at once are each told the right place for their reading" with scenarios {
   with_tool(() => {
-    prepare(each(Start.no_file, Start.torn_body))
+    prepare(each(Start.no_file, Start.half_written_body))
     writers = simulate(only: [], () => {
       started = List.filled_by(3, i => start_command("log add tank{i} pH=7"))
       for writer in started { expect writer.wait_for_exit(1h) == 0 }

@@ -35,7 +35,8 @@ test "salvage goes on past a changed digit, and makes an ordinary log" with scen
   })
 }
 
-test "salvage reports a shortened name, a record that was cut out and a torn end" with scenarios {
+test "salvage reports a shortened name, a record that was cut out and a half-written end"
+    with scenarios {
   with_tool(() => {
     damaged = concat([
       "TANKLOG1",

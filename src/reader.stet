@@ -11,13 +11,13 @@ import ./record
 import ./stored_form
 
 // The bytes at the end of a file that a crash left half-written.
-pub data TornEnd { at: Size, size: Size }
+pub data HalfWrittenEnd { at: Size, size: Size }
 
-pub fn TornEnd.describe(self) -> Text {
+pub fn HalfWrittenEnd.describe(self) -> Text {
   "a half-written end of {counted(@size, "byte")} at byte {@at}"
 }
 
-pub data Contents { readings: List<Reading>, torn_end: TornEnd? }
+pub data Contents { readings: List<Reading>, half_written_end: HalfWrittenEnd? }
 
 // The file can't be opened, because of what's at this offset.
 pub data Refused { at: Size, reason: Text }
@@ -58,7 +58,7 @@ pub fn parse(bytes: [u8]) -> Contents fails Refused {
     if succeeds and bytes.starts_with(whole) {
       result.readings.size >= written.size
         and (every i in 0..written.size { reading.decode(written[i]) == result.readings[i] })
-        and (result.torn_end is not some(torn) or torn.at >= whole.size)
+        and (result.half_written_end is not some(end) or end.at >= whole.size)
     }
   }
 
@@ -66,7 +66,7 @@ pub fn parse(bytes: [u8]) -> Contents fails Refused {
   claim if succeeds {
     layout.scan(bytes) returns found
       and are_stored_as(result.readings, found.payloads())
-      and result.is_torn_between(found.end, bytes.size)
+      and result.is_half_written_between(found.end, bytes.size)
   }
 
   // Take a file that begins with some readings, and has no more whole records. If the rest is
@@ -77,9 +77,9 @@ pub fn parse(bytes: [u8]) -> Contents fails Refused {
       if bytes.starts_with(whole) and are_stored_as(readings, written) {
         match record.read(whole.size, bytes[whole.size..]) {
           :whole(_) => true
-          :unfinished if not has_lost_bytes(bytes[whole.size..]) => succeeds
+          :half_written if not has_lost_bytes(bytes[whole.size..]) => succeeds
             and result.readings == readings
-            and result.is_torn_between(whole.size, bytes.size)
+            and result.is_half_written_between(whole.size, bytes.size)
           else => fails Refused { at, .. } and at == whole.size
         }
       }
@@ -87,8 +87,8 @@ pub fn parse(bytes: [u8]) -> Contents fails Refused {
   }
 
   claim if not bytes.starts_with(layout.signature) {
-    if layout.is_torn_signature(bytes) {
-      succeeds and result.readings.is_empty() and result.is_torn_between(0, bytes.size)
+    if layout.is_half_written_signature_spec(bytes) {
+      succeeds and result.readings.is_empty() and result.is_half_written_between(0, bytes.size)
     } else {
       fails Refused { at: 0, .. }
     }
@@ -109,14 +109,18 @@ pub fn parse(bytes: [u8]) -> Contents fails Refused {
     readings.push(stored)
   }
 
-  torn = bytes[found.end..]
-  if has_lost_bytes(torn) {
+  rest = bytes[found.end..]
+  if has_lost_bytes(rest) {
     fail Refused { at: found.end, reason: "bytes are missing from a record" }
   }
 
   Contents {
     readings,
-    torn_end: if torn.size > 0 { TornEnd { at: found.end, size: torn.size } } else { none },
+    half_written_end: if rest.size > 0 {
+      HalfWrittenEnd { at: found.end, size: rest.size }
+    } else {
+      none
+    },
   }
 }
 
@@ -127,18 +131,18 @@ pub spec fn are_stored_as(readings: [Reading], payloads: [[u8]]) -> Bool {
 }
 
 // Whether just the bytes from `from` up to `to` are reported as half-written.
-pub spec fn Contents.is_torn_between(self, from: Int, to: Int) -> Bool {
-  if @torn_end is some(torn) {
-    torn.at == from and torn.size == to - from and from < to
+pub spec fn Contents.is_half_written_between(self, from: Int, to: Int) -> Bool {
+  if @half_written_end is some(end) {
+    end.at == from and end.size == to - from and from < to
   } else {
     from == to
   }
 }
 
 // If bytes go missing from inside a record, its length can reach past the records after it, and it
-// scans as unfinished. But what followed the gap has moved up, which no crash does.
-fn has_lost_bytes(torn: [u8]) -> Bool {
-  if torn.size <= record.header_size { return false }
-  size = record.payload_size(torn[..record.header_size])
-  stored_form.has_misplaced_edge(torn[record.header_size..], size)
+// scans as half-written. But what followed the gap has moved up, which no crash does.
+fn has_lost_bytes(rest: [u8]) -> Bool {
+  if rest.size <= record.header_size { return false }
+  size = record.payload_size(rest[..record.header_size])
+  stored_form.has_misplaced_edge(rest[record.header_size..], size)
 }

@@ -46,7 +46,7 @@ test "a run of bytes that's missing before the last record is refused, at its re
       has_one_start =
         (from > start + 8 and to > last_body) or (from == start + 8 and to >= last_body)
       if has_one_start and damaged.size == end {
-        expect parse(damaged).torn_end == TornEnd { at: start, size: end - start }
+        expect parse(damaged).half_written_end == HalfWrittenEnd { at: start, size: end - start }
       } else {
         expect parse(damaged) fails Refused { at, .. } and at == start
       }
@@ -73,7 +73,7 @@ test "a gap that puts a half-written body just where an earlier one began is tri
   whole = read_log()
   damaged = whole[..16] + whole[offsets[1] + 8..whole.size - 20]
   expect parse(damaged)
-    == Contents { readings: [], torn_end: TornEnd { at: 8, size: damaged.size - 8 } }
+    == Contents { readings: [], half_written_end: HalfWrittenEnd { at: 8, size: damaged.size - 8 } }
 }
 
 test "a body in which a power cut left an older, shorter reading is refused" {
@@ -100,8 +100,8 @@ test "a half-written reading is trimmed even if its names look like other readin
   add(named(name))
   whole = read_log()
   for size in 16..whole.size - 4 {
-    expect parse(whole[..size]).torn_end == TornEnd { at: 8, size: size - 8 }
+    expect parse(whole[..size]).half_written_end == HalfWrittenEnd { at: 8, size: size - 8 }
     zeroed = whole[..size] + List.filled(whole.size - size, u8(0))
-    expect parse(zeroed).torn_end == TornEnd { at: 8, size: whole.size - 8 }
+    expect parse(zeroed).half_written_end == HalfWrittenEnd { at: 8, size: whole.size - 8 }
   }
 }

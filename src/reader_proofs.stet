@@ -43,7 +43,7 @@ pub proof fn crash_is_survived(
       prove found == next
       opens_with(settled + [next], readings + [new], left)
     } else {
-      opens_with(settled, readings, left)  // The rest is unfinished, and is left out.
+      opens_with(settled, readings, left)  // The rest is half-written, and is left out.
     }
   }
 }
@@ -107,7 +107,7 @@ pub proof fn salvaged_log_opens(damaged: [u8], copied: [intact.Record], log: [u8
 
   claim parse(log) returns contents
     and are_stored_as(contents.readings, payloads)
-    and contents.torn_end is none
+    and contents.half_written_end is none
 
   opens_with(payloads, payloads.filter_map(payload => reading.decode(payload)), log)
 }
@@ -115,7 +115,10 @@ pub proof fn salvaged_log_opens(damaged: [u8], copied: [intact.Record], log: [u8
 // Whether the bytes that a crash spoiled pass for something else: for another file in place of the
 // signature, for another payload with the right checksum, or for the edge of a reading.
 spec fn is_fluke(settled: [[u8]], next: [u8], left: [u8]) -> Bool {
-  if not left.starts_with(layout.signature) { return not layout.is_torn_signature(left) }
+  if not left.starts_with(layout.signature) {
+    return not layout.is_half_written_signature_spec(left)
+  }
+
   at = layout.log_bytes(settled, settled.size).size
   body = left[min(at + 8, left.size)..]
   stored_form.shows_misplaced_edge(body, next.size) or has_false_checksum(at, next, body)
@@ -148,7 +151,7 @@ proof fn ends_in_one_record(
   }
 
   if left.size > whole.size + 8 {
-    record.torn_body_is_never_damage(whole.size, next, left[whole.size..])
+    record.half_written_body_is_never_damage(whole.size, next, left[whole.size..])
   }
 
   if record.read(whole.size, left[whole.size..]) is :whole(found) {
@@ -160,7 +163,7 @@ proof fn opens_with(written: [record.Payload], readings: [Reading], left: [u8]) 
   spec whole = layout.log_bytes(written, written.size)
 
   require left.size <= Size.max_items(), left.starts_with(whole), are_stored_as(readings, written)
-  require record.read(whole.size, left[whole.size..]) is :unfinished
+  require record.read(whole.size, left[whole.size..]) is :half_written
   require not has_lost_bytes(left[whole.size..])
 
   claim parse(left) returns contents and contents.readings == readings

@@ -27,8 +27,8 @@ pub table Flaw | message: Str {
   bad_payload  | "a record's contents don't match their checksum"
 }
 
-// What's found where a record should start. `unfinished` includes finding no bytes at all.
-pub type Found = whole(payload: [u8]) | unfinished | damaged(Flaw)
+// What's found where a record should start. `half_written` includes finding no bytes at all.
+pub type Found = whole(payload: [u8]) | half_written | damaged(Flaw)
 
 // Returns the header of the record that starts at offset `at`.
 pub fn header(at: Size, payload: Payload) -> List<u8> {
@@ -95,15 +95,15 @@ pub fn read(at: Size, rest: [u8]) -> Found {
   // Nothing is accepted but the very bytes that a writer would have put here.
   claim if result is :whole(payload) { rest.starts_with(record_bytes(at, payload)) }
 
-  if rest.size <= header_size { return :unfinished }
+  if rest.size <= header_size { return :half_written }
   if not is_sound(at, rest[..header_size]) { return :damaged(:bad_length) }
 
   end = header_size + payload_size(rest[..header_size]) + checksum_size
-  if end > rest.size { return :unfinished }
+  if end > rest.size { return :half_written }
   if is_sound(at, rest[header_size..end]) { return :whole(rest[header_size..end - checksum_size]) }
 
   // A power cut can leave a body that has its full size, but not all of its bytes.
-  if end == rest.size { :unfinished } else { :damaged(:bad_payload) }
+  if end == rest.size { :half_written } else { :damaged(:bad_payload) }
 }
 
 // Returns the bytes followed by their checksum.

@@ -12,14 +12,14 @@ test "a record reads back, whatever follows it" (at: Size, payload: Payload, lat
   expect size_for(payload) == whole_record(at, payload).size
 }
 
-test "a record that's cut short anywhere is unfinished" (at: Size, payload: Payload) {
+test "a record that's cut short anywhere is half-written" (at: Size, payload: Payload) {
   bytes = whole_record(at, payload)
-  for size in 0..bytes.size { expect read(at, bytes[..size]) == :unfinished }
+  for size in 0..bytes.size { expect read(at, bytes[..size]) == :half_written }
 }
 
-test "a header or a body that a power cut left as zeros is unfinished" {
-  expect read(8, [0; 8]) == :unfinished
-  expect read(8, header(8, "pH".bytes) + [0; 6]) == :unfinished
+test "a header or a body that a power cut left as zeros is half-written" {
+  expect read(8, [0; 8]) == :half_written
+  expect read(8, header(8, "pH".bytes) + [0; 6]) == :half_written
 }
 
 test "a length that reaches the end of the file, or beyond, is damage" {

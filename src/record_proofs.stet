@@ -33,25 +33,25 @@ pub proof fn reads_back_anywhere(at: u32, payload: Payload, rest: [u8]) {
 }
 
 // A crash while the header is written can leave any bytes in its place.
-pub proof fn torn_header_is_unfinished(at: Size, rest: [u8]) {
+pub proof fn lone_header_is_half_written(at: Size, rest: [u8]) {
   require rest.size <= 8
 
-  claim read(at, rest) is :unfinished
+  claim read(at, rest) is :half_written
 }
 
 // So can a crash while the body is written. At its full size, only its checksum tells.
-pub proof fn torn_body_is_never_damage(at: Size, payload: Payload, rest: [u8]) {
+pub proof fn half_written_body_is_never_damage(at: Size, payload: Payload, rest: [u8]) {
   require rest.starts_with(header_bytes(at, payload)), rest.size <= record_bytes(at, payload).size
 
   claim read(at, rest) is not :damaged(_)
-  claim if rest.size < record_bytes(at, payload).size { read(at, rest) is :unfinished }
+  claim if rest.size < record_bytes(at, payload).size { read(at, rest) is :half_written }
 }
 
 // Whatever happens to its body, a record with anything after it isn't taken for the last.
-pub proof fn middle_is_never_unfinished(at: Size, payload: Payload, rest: [u8]) {
+pub proof fn middle_is_never_half_written(at: Size, payload: Payload, rest: [u8]) {
   require rest.starts_with(header_bytes(at, payload)), rest.size > record_bytes(at, payload).size
 
-  claim read(at, rest) is not :unfinished
+  claim read(at, rest) is not :half_written
 }
 
 // A length that's changed to any other is damage, whatever has become of the bytes after the

@@ -70,7 +70,7 @@ test "after any damage, salvage agrees with a plain model" (harms: Harms) {
     expect not io.exists("new")
   } else {
     expect to_new_log("log", "new") == Salvaged { count: readings.size, faults: expected_faults }
-    expect read("new") == Contents { readings, torn_end: none }
+    expect read("new") == Contents { readings, half_written_end: none }
     if expected_faults.is_empty() { expect read("log") == read("new") and io.read("new") == file }
   }
 

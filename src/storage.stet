@@ -4,7 +4,7 @@ import io
 import ./crash
 import ./layout
 import ./messages { try_to_warn }
-import ./reader { Refused, TornEnd, parse }
+import ./reader { Refused, HalfWrittenEnd, parse }
 import ./reading { Reading }
 import ./record
 import ./stored_form
@@ -82,14 +82,14 @@ pub fn open(path: Path) -> Writer {
       bytes.is_empty()
         or bytes == layout.signature
         or (parse(bytes) returns contents
-          and contents.torn_end is some(torn)
-          and has_written_warning(torn))
+          and contents.half_written_end is some(end)
+          and has_written_warning(end))
     }
   }
 
   claim if succeeds {
     any io.File.read_all(_, _) returned bytes {
-      parse(bytes) returns contents and has_warned(contents.torn_end)
+      parse(bytes) returns contents and has_warned(contents.half_written_end)
     }
   }
 
@@ -121,16 +121,16 @@ pub fn open(path: Path) -> Writer {
   if bytes.size != file.size { fail file.file.error(:changed) }  // Something ignored the lock.
 
   // A record that decayed is trimmed too, so a failure or a kill mustn't leave a cut unreported.
-  if contents.torn_end is some(torn) { warn_of_trim(torn) }
+  if contents.half_written_end is some(end) { warn_of_trim(end) }
 
   if bytes.size <= layout.signature.size {
     write_signature(edit file)
-  } else if contents.torn_end is some(torn) {
-    trim(edit file, torn)
+  } else if contents.half_written_end is some(end) {
+    trim(edit file, end)
   }
 
   // This is needed even if nothing was changed. A writer that was killed may have left a whole
-  // record unsynced, and a power cut mustn't tear that once it's no longer the last.
+  // record unsynced, and a power cut mustn't spoil that once it's no longer the last.
   file.sync()
 
   // If the path is a link, that synced the link's folder, and not the one that holds the file.
@@ -143,8 +143,8 @@ pub fn open(path: Path) -> Writer {
   }
 }
 
-fn warn_of_trim(torn: TornEnd) {
-  if not try_to_warn("trimming {torn.describe()}") { fail CannotWarn {} }
+fn warn_of_trim(end: HalfWrittenEnd) {
+  if not try_to_warn("trimming {end.describe()}") { fail CannotWarn {} }
 }
 
 // Starts a log that has at most its signature. Even a whole one is written again, since the disk
@@ -159,10 +159,10 @@ fn write_signature(edit file: io.Appender) {
 // Cuts off a half-written record: the body, and then the header. A power cut in the
 // middle of a single cut could leave the body behind a header of zeros, which would look like
 // damage.
-fn trim(edit file: io.Appender, torn: TornEnd) {
-  file.cut_to(torn.at + min(torn.size, record.header_size))
+fn trim(edit file: io.Appender, end: HalfWrittenEnd) {
+  file.cut_to(end.at + min(end.size, record.header_size))
   file.sync()
-  file.cut_to(torn.at)
+  file.cut_to(end.at)
 }
 
 // The reading takes more bytes than a record's length can count.
@@ -177,10 +177,10 @@ pub fn Writer.append(take self, new: Reading) -> Writer {
       and result.file.synced_size == result.file.size
   }
 
-  // Nothing is written behind bytes that a power cut could still tear.
+  // Nothing is written behind bytes that a power cut could still spoil.
   claim before io.Appender.add(log, _) { log.synced_size == log.size }
 
-  // At each step, a crash can tear only the new record. At the end, that one is settled too.
+  // At each step, a crash can spoil only the new record. At the end, that one is settled too.
   claim never uses files except [io.Appender.add, io.Appender.sync]
   claim before io.Appender.add(log, data) {
     has_synced_writes()
@@ -237,16 +237,16 @@ pub spec fn is_always_at(bytes: [u8], number: Int, new: Reading) -> Bool {
 }
 
 // Whether it has warned of just this end, or of none if there's none.
-spec fn has_warned(torn_end: TornEnd?) -> Bool {
-  if torn_end is some(torn) {
-    warn_of_trim.calls.size == 1 and warn_of_trim(torn) returned _
+spec fn has_warned(half_written_end: HalfWrittenEnd?) -> Bool {
+  if half_written_end is some(end) {
+    warn_of_trim.calls.size == 1 and warn_of_trim(end) returned _
   } else {
     warn_of_trim never called
   }
 }
 
-spec fn has_written_warning(torn: TornEnd) -> Bool {
-  Stderr.write("tanklog: trimming {torn.describe()}\n".bytes) returned :done
+spec fn has_written_warning(end: HalfWrittenEnd) -> Bool {
+  Stderr.write("tanklog: trimming {end.describe()}\n".bytes) returned :done
 }
 
 spec fn has_synced_writes() -> Bool {

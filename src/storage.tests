@@ -9,7 +9,8 @@ with Fs, Disk, FileInfo, FileControl = FakeDisk.new(), Stderr = FakeStderr.new()
 test "readings come back in the order that they were appended" {
   expect open("log").append(sample(1)).append(sample(2)).count == 2
   expect open("log").append(sample(3)).count == 3
-  expect read("log") == Contents { readings: [sample(1), sample(2), sample(3)], torn_end: none }
+  expect read("log")
+    == Contents { readings: [sample(1), sample(2), sample(3)], half_written_end: none }
 }
 
 test "a last record that's cut anywhere is trimmed, and appending goes on" {
@@ -19,16 +20,16 @@ test "a last record that's cut anywhere is trimmed, and appending goes on" {
   whole = read_log()
   for size in before.size + 1..whole.size {
     io.save("log", whole[..size])
-    torn = TornEnd { at: before.size, size: size - before.size }
-    expect read("log") == Contents { readings: [sample(1)], torn_end: torn }
+    end = HalfWrittenEnd { at: before.size, size: size - before.size }
+    expect read("log") == Contents { readings: [sample(1)], half_written_end: end }
     expect read_log() == whole[..size]
 
     expect open("log").count == 1
     expect Stderr.write.calls.size == size - before.size
-    expect Stderr.write.calls.last()?.args.bytes == "tanklog: trimming {torn.describe()}\n".bytes
+    expect Stderr.write.calls.last()?.args.bytes == "tanklog: trimming {end.describe()}\n".bytes
     expect read_log() == before
     add(sample(3))
-    expect read("log") == Contents { readings: [sample(1), sample(3)], torn_end: none }
+    expect read("log") == Contents { readings: [sample(1), sample(3)], half_written_end: none }
   }
 }
 
@@ -51,18 +52,18 @@ test "wherever a log is cut, no byte changes until a warning can be written" {
 test "a half-written signature is written again" {
   io.save("log", layout.signature[..each(0..8)])
   add(sample(1))
-  expect read("log") == Contents { readings: [sample(1)], torn_end: none }
+  expect read("log") == Contents { readings: [sample(1)], half_written_end: none }
 }
 
-test "damage is refused at its record, and not even a torn end is trimmed" {
+test "damage is refused at its record, and not even a half-written end is trimmed" {
   add(sample(1))
   second_at = read_log().size
   add(sample(2))
   third_at = read_log().size
   add(sample(3))
-  torn = copy read_log()[..third_at + each(1, 20)]
+  cut_short = copy read_log()[..third_at + each(1, 20)]
   for position in 0..third_at {
-    var damaged = copy torn
+    var damaged = copy cut_short
     damaged[position] ^= 0x40
     io.save("log", damaged)
     start = if position < 8 { 0 } else if position < second_at { 8 } else { second_at }

@@ -61,7 +61,7 @@ fn add_through_power_cut(
 fn expect_appending_goes_on(before: [Reading]) {
   add(sample(9))
   Disk.restart(0)
-  expect read("log") == Contents { readings: before + [sample(9)], torn_end: none }
+  expect read("log") == Contents { readings: before + [sample(9)], half_written_end: none }
 }
 
 // This is more than a trim and an append make together, which the next test checks.
@@ -115,7 +115,7 @@ test "a power cut at any step of an append" {
   )
 }
 
-test "a power cut at any step of trimming a torn record and appending another" {
+test "a power cut at any step of trimming a half-written record and appending another" {
   before = start_log()
   add(large(1))
   io.save("log", read_log()[..read_log().size - 100])
@@ -252,7 +252,7 @@ test "an unsaved record that a later add follows is refused after a restart, and
   expect read("log") fails Refused { at, .. } and at == second_at
   expect add(sample(4)) fails Refused { at, .. } and at == second_at
   expect read_log() == found
-  expect parse(found[..second_at]) == Contents { readings: before, torn_end: none }
+  expect parse(found[..second_at]) == Contents { readings: before, half_written_end: none }
 }
 
 // That limit needs no kill. Here the body's sync fails, and so does the cut that would undo it.
@@ -270,7 +270,7 @@ test "a record that can be neither saved nor cut back is refused after a restart
   found = read_log()
   expect add(sample(3)) fails Refused { at, .. } and at == second_at
   expect read_log() == found
-  expect parse(found[..second_at]) == Contents { readings: before, torn_end: none }
+  expect parse(found[..second_at]) == Contents { readings: before, half_written_end: none }
 }
 
 test "an unsaved record is trimmed, if the loss shows before the next add" {
