@@ -134,6 +134,7 @@ fn is_half_written_signature(file: [u8]) -> Bool {
     and every i in 0..file.size { file[i] == signature[i] or file[i] == 0 }
 }
 
+// The same test, for proofs.
 pub spec fn is_half_written_signature_spec(file: [u8]) -> Bool {
   file.size <= 8 and every i, byte in file { byte == 0 or byte == "TANKLOG1".bytes[i] }
 }

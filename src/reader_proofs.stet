@@ -56,7 +56,10 @@ pub proof fn lost_bytes_are_no_fluke(settled: [record.Payload], next: record.Pay
 
   require left.size <= meant.size, left.size <= 8 or left.starts_with(layout.signature)
   require every i, byte in left { byte == meant[i] or byte == 0 }
-  require not stored_form.shows_misplaced_edge(record.sealed(whole.size, next), next.size)
+  require not stored_form.has_misplaced_edge_spec(
+    record.with_checksum_spec(whole.size, next),
+    next.size,
+  )
 
   claim if is_fluke(settled, next, left) {
     left.size == meant.size
@@ -66,7 +69,7 @@ pub proof fn lost_bytes_are_no_fluke(settled: [record.Payload], next: record.Pay
 
   layout.log_only_grows(settled, 0, settled.size)
   stored_form.zeros_make_no_edge(
-    record.sealed(whole.size, next),
+    record.with_checksum_spec(whole.size, next),
     left[min(whole.size + 8, left.size)..],
     next.size,
   )
@@ -92,10 +95,10 @@ pub proof fn gap_is_refused(
     or (position != next.size and stored_form.ends_reading(body, position))
 
   // The exception is a checksum that matches all the same.
-  claim body.starts_with(record.sealed(whole.size, body.first_items(next.size)))
+  claim body.starts_with(record.with_checksum_spec(whole.size, body.first_items(next.size)))
     or (parse(left) fails Refused { at, .. } and at == whole.size)
 
-  prove stored_form.shows_misplaced_edge(body, next.size)
+  prove stored_form.has_misplaced_edge_spec(body, next.size)
 }
 
 // The log that a salvage writes opens with all the readings that it copied, and nothing else.
@@ -121,13 +124,13 @@ spec fn is_fluke(settled: [[u8]], next: [u8], left: [u8]) -> Bool {
 
   at = layout.log_bytes(settled, settled.size).size
   body = left[min(at + 8, left.size)..]
-  stored_form.shows_misplaced_edge(body, next.size) or has_false_checksum(at, next, body)
+  stored_form.has_misplaced_edge_spec(body, next.size) or has_false_checksum(at, next, body)
 }
 
 spec fn has_false_checksum(at: Int, next: [u8], body: [u8]) -> Bool {
   body.size == next.size + 4
     and body[..next.size] != next
-    and body == record.sealed(at, body[..next.size])
+    and body == record.with_checksum_spec(at, body[..next.size])
 }
 
 // After the settled records, a crash leaves one record at most, and it doesn't scan as damaged.
@@ -147,7 +150,7 @@ proof fn ends_in_one_record(
   claim if record.read(whole.size, left[whole.size..]) is :whole(found) {
     found.size == next.size
       and left == layout.log_bytes(settled + [found], settled.size + 1)
-      and left[whole.size + 8..] == record.sealed(whole.size, found)
+      and left[whole.size + 8..] == record.with_checksum_spec(whole.size, found)
   }
 
   if left.size > whole.size + 8 {

@@ -34,14 +34,14 @@ pub type Found = whole(payload: [u8]) | half_written | damaged(Flaw)
 pub fn header(at: Size, payload: Payload) -> List<u8> {
   claim result == header_bytes(at, payload)
 
-  checked(at, u32(payload.size).le_bytes())
+  with_checksum(at, u32(payload.size).le_bytes())
 }
 
 // Returns the body of the record that starts at offset `at`.
 pub fn body(at: Size, payload: Payload) -> List<u8> {
   claim header_bytes(at, payload) + result == record_bytes(at, payload)
 
-  checked(at, payload)
+  with_checksum(at, payload)
 }
 
 // Returns how many bytes of the file a record takes.
@@ -107,7 +107,7 @@ pub fn read(at: Size, rest: [u8]) -> Found {
 }
 
 // Returns the bytes followed by their checksum.
-fn checked(at: Size, bytes: [u8]) -> List<u8> {
+fn with_checksum(at: Size, bytes: [u8]) -> List<u8> {
   var out = copy bytes
   out.put_le32(crc.crc32(u32.wrap(at), bytes))
   out

@@ -3,16 +3,16 @@
 part of record
 
 // A header or a body, as the top of record.stet describes it.
-pub spec fn sealed(at: Int, bytes: [u8]) -> [u8] {
+pub spec fn with_checksum_spec(at: Int, bytes: [u8]) -> [u8] {
   bytes + crc.crc32_of(u32.wrap(at), bytes).le_bytes()
 }
 
 pub spec fn header_bytes(at: Int, payload: [u8]) -> [u8] {
-  sealed(at, u32.wrap(payload.size).le_bytes())
+  with_checksum_spec(at, u32.wrap(payload.size).le_bytes())
 }
 
 pub spec fn record_bytes(at: Int, payload: [u8]) -> [u8] {
-  header_bytes(at, payload) + sealed(at, payload)
+  header_bytes(at, payload) + with_checksum_spec(at, payload)
 }
 
 // A record reads back, whatever follows it.
@@ -81,15 +81,15 @@ pub proof fn changed_byte_is_damage(
 
   length = u32.wrap(payload.size).le_bytes()
   if position < 8 {
-    changed_byte_breaks_seal(at, length, rest[..8], position, byte)
+    changed_byte_breaks_checksum(at, length, rest[..8], position, byte)
   } else {
-    changed_byte_breaks_seal(at, payload, rest[8..12 + payload.size], position - 8, byte)
+    changed_byte_breaks_checksum(at, payload, rest[8..12 + payload.size], position - 8, byte)
   }
 }
 
-proof fn changed_byte_breaks_seal(at: Size, bytes: [u8], part: [u8], position: Size, byte: u8) {
-  require position < bytes.size + 4, byte != sealed(at, bytes)[position]
-  require part == sealed(at, bytes).with_item_at(position, byte)
+proof fn changed_byte_breaks_checksum(at: Size, bytes: [u8], part: [u8], position: Size, byte: u8) {
+  require position < bytes.size + 4, byte != with_checksum_spec(at, bytes)[position]
+  require part == with_checksum_spec(at, bytes).with_item_at(position, byte)
 
   claim not is_sound(at, part)
 

@@ -198,7 +198,10 @@ pub fn Writer.append(take self, new: Reading) -> Writer {
 
   // No record is begun that would look like damage if it were cut short.
   claim before io.Appender.add(_, _) {
-    not stored_form.shows_misplaced_edge(record.sealed(@file.size, new.encode()), new.encode().size)
+    not stored_form.has_misplaced_edge_spec(
+      record.with_checksum_spec(@file.size, new.encode()),
+      new.encode().size,
+    )
   }
 
   payload = record.Payload.of(new.encode()) else fail TooLarge {}

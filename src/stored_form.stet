@@ -13,7 +13,7 @@ const closing: [u8] = `"}]}`.bytes
 // `bytes` were found where a payload of `size` bytes was to be written. Returns whether they have
 // an edge where that payload wouldn't. A crash loses bytes but never moves them, so this is damage.
 pub fn has_misplaced_edge(bytes: [u8], size: Int) -> Bool {
-  claim result == shows_misplaced_edge(bytes, size)
+  claim result == has_misplaced_edge_spec(bytes, size)
 
   any at in 1..bytes.size {
     bytes[at..].starts_with(opening)
@@ -24,7 +24,7 @@ pub fn has_misplaced_edge(bytes: [u8], size: Int) -> Bool {
 }
 
 // The same test, for proofs.
-pub spec fn shows_misplaced_edge(bytes: [u8], size: Int) -> Bool {
+pub spec fn has_misplaced_edge_spec(bytes: [u8], size: Int) -> Bool {
   any at in 1..bytes.size {
     starts_reading(bytes, at) or (ends_reading(bytes, at + 4) and at + 4 != size)
   }
@@ -41,7 +41,7 @@ pub spec fn ends_reading(bytes: [u8], end: Int) -> Bool {
 pub proof fn zeros_make_no_edge(written: [u8], left: [u8], size: Int) {
   require left.size <= written.size, every i, byte in left { byte == written[i] or byte == 0 }
 
-  claim if shows_misplaced_edge(left, size) { shows_misplaced_edge(written, size) }
+  claim if has_misplaced_edge_spec(left, size) { has_misplaced_edge_spec(written, size) }
 }
 
 // ## For salvage: are these bytes worth a checksum?
