@@ -13,9 +13,10 @@ pub data Entry { at: Size, payload: [u8] }
 // the signature itself is.
 pub data Scan { entries: List<Entry>, end: Size }
 
-pub type Damage = bad_signature | bad_record(at: Size, flaw: record.Flaw)
+// Why a scan refuses a file.
+pub type ScanError = bad_signature | bad_record(at: Size, checksum: record.BadChecksum)
 
-pub fn scan(file: [u8]) -> Scan fails Damage {
+pub fn scan(file: [u8]) -> Scan fails ScanError {
   // Take any file that begins with some written records. If it's accepted, they all come back first
   // and in order, and none of their bytes counts as half-written.
   claim every written: List<record.Payload> {
@@ -107,7 +108,7 @@ pub fn scan(file: [u8]) -> Scan fails Damage {
         }
       }
       :half_written => return Scan { entries, end: at }
-      :damaged(flaw) => fail :bad_record(at, flaw)
+      :damaged(checksum) => fail :bad_record(at, checksum)
     }
   }
 }

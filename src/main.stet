@@ -4,7 +4,7 @@ import io
 import time
 import ./drafts
 import ./export
-import ./faults { Fault }
+import ./salvage_report { Place }
 import ./messages { counted, warn }
 import ./reader
 import ./reading { Reading }
@@ -119,30 +119,30 @@ fn check(path: Path) {
 fn salvage_log(path: Path, new_path: Path) {
   claim never uses files except [salvage.to_new_log]
 
-  // It says nothing until the new log is synced, and then gives each fault and the total.
+  // It says nothing until the new log is synced, and then gives each place and the total.
   claim before Console.print(_) { salvage.to_new_log(path, new_path) returned _ }
   claim salvage.to_new_log.calls.size == 1
   claim if fails { Console.print never called }
   claim every salvage.to_new_log(_, _) returned salvaged {
-    Console.print.calls.size == salvaged.faults.size + 1
-      and has_reported(salvaged.faults)
-      and Console.print.calls[salvaged.faults.size].args.t
+    Console.print.calls.size == salvaged.places.size + 1
+      and has_reported(salvaged.places)
+      and Console.print.calls[salvaged.places.size].args.t
         == "salvaged {counted(salvaged.count, "reading")}"
   }
 
   salvaged = salvage.to_new_log(path, new_path)
-  for done, fault in salvaged.faults {
-    invariant Console.print.calls.size == done and has_reported(salvaged.faults[..done])
+  for done, place in salvaged.places {
+    invariant Console.print.calls.size == done and has_reported(salvaged.places[..done])
 
-    Console.print(fault.line())
+    Console.print(place.line())
   }
 
   Console.print("salvaged {counted(salvaged.count, "reading")}")
 }
 
-spec fn has_reported(faults: [Fault]) -> Bool {
-  Console.print.calls.size >= faults.size
-    and every i, fault in faults { Console.print.calls[i].args.t == fault.line() }
+spec fn has_reported(places: [Place]) -> Bool {
+  Console.print.calls.size >= places.size
+    and every i, place in places { Console.print.calls[i].args.t == place.line() }
 }
 
 fn print_table(path: Path) {

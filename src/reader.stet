@@ -94,10 +94,10 @@ pub fn parse(bytes: [u8]) -> Contents fails Refused {
     }
   }
 
-  found = layout.scan(bytes) catch damage {
-    fail match damage {
+  found = layout.scan(bytes) catch e {
+    fail match e {
       :bad_signature => Refused { at: 0, reason: "it doesn't start with a tank log's signature" }
-      :bad_record(at, flaw) => Refused { at, reason: flaw.message }
+      :bad_record(at, checksum) => Refused { at, reason: checksum.message }
     }
   }
 

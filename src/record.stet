@@ -22,13 +22,14 @@ const checksum_size = 4
 
 pub type Payload = List<u8> where it.size <= 0xffff_ffff
 
-pub table Flaw | message: Str {
-  bad_length   | "a record's length doesn't match its checksum"
-  bad_payload  | "a record's contents don't match their checksum"
+// Which of a damaged record's two checksums doesn't match.
+pub table BadChecksum | message: Str {
+  bad_length          | "a record's length doesn't match its checksum"
+  bad_payload         | "a record's contents don't match their checksum"
 }
 
 // What's found where a record should start. `half_written` includes finding no bytes at all.
-pub type Found = whole(payload: [u8]) | half_written | damaged(Flaw)
+pub type Found = whole(payload: [u8]) | half_written | damaged(BadChecksum)
 
 // Returns the header of the record that starts at offset `at`.
 pub fn header(at: Size, payload: Payload) -> List<u8> {

@@ -1,14 +1,14 @@
-// Rescues the intact readings of a damaged file. intact.stet finds them, and faults.stet says where
-// something was lost.
+// Rescues the intact readings of a damaged file. intact.stet finds them, and salvage_report.stet
+// says where something was lost.
 import io
 import ./drafts
-import ./faults { Fault }
+import ./salvage_report { Place }
 import ./intact
 import ./layout
 import ./reader
 
 // How many readings a salvage copied, and where it couldn't.
-pub data Salvaged { count: Size, faults: List<Fault> }
+pub data Salvaged { count: Size, places: List<Place> }
 
 // The file has no intact record.
 pub data NothingToSalvage {}
@@ -35,16 +35,16 @@ pub fn to_new_log(path: Path, new_path: Path) -> Salvaged {
   // The report is about those same records.
   claim intact.without_duplicates.calls.size <= 1
   claim if succeeds {
-    any faults.locate(bytes, copied) returned located {
+    any salvage_report.locate(bytes, copied) returned located {
       (any io.File.read_all(_, _) returned found { found == bytes })
         and (any intact.without_duplicates(_) returned kept { kept == copied })
-        and result.faults == located
+        and result.places == located
         and 0 < result.count == copied.size
     }
   }
 
-  // If it reports no fault, the file is the same as that log, and so `check` accepts it too.
-  claim if succeeds and result.faults.is_empty() {
+  // If it reports no place, the file is the same as that log, and so `check` accepts it too.
+  claim if succeeds and result.places.is_empty() {
     any io.save_new(_, log, _) returned _ {
       any io.File.read_all(_, _) returned bytes { log == bytes }
     }
@@ -64,5 +64,5 @@ pub fn to_new_log(path: Path, new_path: Path) -> Salvaged {
   if drafts.is_draft(path) and not io.exists(new_path) { fail drafts.SourceIsDraft {} }
 
   io.save_new(new_path, layout.build(copied.map(found => found.payload)))
-  Salvaged { count: copied.size, faults: faults.locate(bytes, copied) }
+  Salvaged { count: copied.size, places: salvage_report.locate(bytes, copied) }
 }

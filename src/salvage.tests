@@ -64,14 +64,14 @@ test "after any damage, salvage agrees with a plain model" (harms: Harms) {
   for harm in harms { file = harm.done_to(file, other, written) }
   io.save("log", file)
 
-  (readings, expected_faults) = salvage_model.predict(file, written)
+  (readings, expected_places) = salvage_model.predict(file, written)
   if readings.is_empty() {
     expect to_new_log("log", "new") fails NothingToSalvage {}
     expect not io.exists("new")
   } else {
-    expect to_new_log("log", "new") == Salvaged { count: readings.size, faults: expected_faults }
+    expect to_new_log("log", "new") == Salvaged { count: readings.size, places: expected_places }
     expect read("new") == Contents { readings, half_written_end: none }
-    if expected_faults.is_empty() { expect read("log") == read("new") and io.read("new") == file }
+    if expected_places.is_empty() { expect read("log") == read("new") and io.read("new") == file }
   }
 
   expect read_log() == file

@@ -6,10 +6,11 @@ import ./record
 
 pub type Kind = skipped(size: Size) | missing
 
-// A faulty place at offset `at`, which `after` copied records come before.
-pub data Fault { kind: Kind, at: Size, after: Size }
+// A place where bytes were skipped or are missing. It's at offset `at`, and `after` copied records
+// come before it.
+pub data Place { kind: Kind, at: Size, after: Size }
 
-pub fn Fault.line(self) -> Text {
+pub fn Place.line(self) -> Text {
   what = match @kind {
     :skipped(size) => "skipped {counted(size, "byte")}"
     :missing => "bytes missing"
@@ -18,9 +19,9 @@ pub fn Fault.line(self) -> Text {
   "{what} at byte {@at}, after {counted(@after, "reading")}"
 }
 
-// Returns the faults in file order. `copied` are records of `file`, in the order in which they
+// Returns the places in file order. `copied` are records of `file`, in the order in which they
 // start.
-pub fn locate(file: [u8], copied: [intact.Record]) -> List<Fault> {
+pub fn locate(file: [u8], copied: [intact.Record]) -> List<Place> {
   proved require intact.are_in_order(copied), every next in copied { next.is_intact_in(file) }
 
   // If there's nothing to report, the file is just the log of these records.
@@ -35,14 +36,14 @@ pub fn locate(file: [u8], copied: [intact.Record]) -> List<Fault> {
 
   // Everything before `end` is accounted for. What ends there was written just before
   // `next_origin`.
-  var faults = List<Fault>(), end = 0, next_origin: u32? = none
+  var places = List<Place>(), end = 0, next_origin: u32? = none
   if file.starts_with(layout.signature) {
     end = layout.signature.size
     next_origin = u32(end)
   }
 
   for after, next in copied {
-    invariant if faults.is_empty() {
+    invariant if places.is_empty() {
       if next_origin is none {
         after == 0 and end == 0
       } else {
@@ -53,16 +54,16 @@ pub fn locate(file: [u8], copied: [intact.Record]) -> List<Fault> {
 
     invariant every position in 0..file.size {
       if position < end {
-        is_skipped(faults, position) == not is_kept(file, copied, position)
+        is_skipped(places, position) == not is_kept(file, copied, position)
       } else {
-        not is_skipped(faults, position) and not is_kept(file, copied[..after], position)
+        not is_skipped(places, position) and not is_kept(file, copied[..after], position)
       }
     }
 
     if next.at > end {
-      faults.push(Fault { kind: :skipped(next.at - end), at: end, after })
+      places.push(Place { kind: :skipped(next.at - end), at: end, after })
     } else if next.at < end or next.origin != next_origin {
-      faults.push(Fault { kind: :missing, at: next.at, after })
+      places.push(Place { kind: :missing, at: next.at, after })
     }
 
     size = record.size_for(next.payload)
@@ -71,15 +72,15 @@ pub fn locate(file: [u8], copied: [intact.Record]) -> List<Fault> {
   }
 
   if end < file.size {
-    faults.push(Fault { kind: :skipped(file.size - end), at: end, after: copied.size })
+    places.push(Place { kind: :skipped(file.size - end), at: end, after: copied.size })
   }
 
-  faults
+  places
 }
 
-spec fn is_skipped(faults: [Fault], position: Int) -> Bool {
-  any fault in faults {
-    fault.kind is :skipped(size) and fault.at <= position < fault.at + size
+spec fn is_skipped(places: [Place], position: Int) -> Bool {
+  any place in places {
+    place.kind is :skipped(size) and place.at <= position < place.at + size
   }
 }
 

@@ -5,10 +5,10 @@ fn copied(at: Size, origin: u32) -> intact.Record {
 
 // `locate` only looks at a file's size and its signature.
 fn report(start: Str, size: Size, records: [intact.Record]) -> List<Text> {
-  locate(start.pad_end(size).bytes, records).map(fault => fault.line())
+  locate(start.pad_end(size).bytes, records).map(place => place.line())
 }
 
-test "a sound log has no faults" {
+test "a sound log has no place to report" {
   expect report("TANKLOG1", 48, [copied(8, 8), copied(28, 28)]).is_empty()
 }
 
