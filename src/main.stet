@@ -90,8 +90,10 @@ fn list(path: Path) {
 }
 
 fn warn_of_half_written_end(contents: reader.Contents) {
-  if contents.half_written_end is some(end) { warn("the next add will trim {end.describe()}") }
+  if contents.half_written_end is some(end) { warn(trim_notice(end)) }
 }
+
+fn trim_notice(end: reader.HalfWrittenEnd) -> Text { "the next add will trim {end.describe()}" }
 
 spec fn has_printed(readings: [Reading]) -> Bool {
   Console.print.calls.size == readings.size
@@ -111,9 +113,7 @@ fn check(path: Path) {
 
   contents = reader.read(path)
   Console.print("ok: {counted(contents.readings.size, "reading")}")
-  if contents.half_written_end is some(end) {
-    Console.print("the next add will trim {end.describe()}")
-  }
+  if contents.half_written_end is some(end) { Console.print(trim_notice(end)) }
 }
 
 fn salvage_log(path: Path, new_path: Path) {

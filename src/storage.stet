@@ -82,8 +82,8 @@ pub fn open(path: Path) -> Writer {
       bytes.is_empty()
         or bytes == layout.signature
         or (parse(bytes) returns contents
-          and contents.half_written_end is some(end)
-          and has_written_warning(end))
+          and contents.half_written_end is not none
+          and has_warned(contents.half_written_end))
     }
   }
 
@@ -239,17 +239,14 @@ pub spec fn is_always_at(bytes: [u8], number: Int, new: Reading) -> Bool {
   }
 }
 
-// Whether it has warned of just this end, or of none if there's none.
+// Whether it has written the warning of just this end, or no warning if there's none.
 spec fn has_warned(half_written_end: HalfWrittenEnd?) -> Bool {
   if half_written_end is some(end) {
-    warn_of_trim.calls.size == 1 and warn_of_trim(end) returned _
+    Stderr.write.calls.size == 1
+      and Stderr.write("tanklog: trimming {end.describe()}\n".bytes) returned :done
   } else {
-    warn_of_trim never called
+    Stderr.write never called
   }
-}
-
-spec fn has_written_warning(end: HalfWrittenEnd) -> Bool {
-  Stderr.write("tanklog: trimming {end.describe()}\n".bytes) returned :done
 }
 
 spec fn has_synced_writes() -> Bool {
