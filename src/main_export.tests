@@ -43,12 +43,12 @@ test "an empty log's table has just its header" with scenarios {
 }
 
 const first_row = "time,tank,salinity\n2027-01-01T08:08:00Z,reef,35\n"
-const torn_warning = "tanklog: the next add will trim a half-written end of 40 bytes at byte 110\n"
+const trim_warning = "tanklog: the next add will trim a half-written end of 40 bytes at byte 110\n"
 
 test "export warns of a half-written end, and leaves it there" with scenarios {
   with_tool(() => {
     write_file("log", four_readings()[..150])
-    expect run_command("log export") == CommandResult { stdout: first_row, stderr: torn_warning }
+    expect run_command("log export") == CommandResult { stdout: first_row, stderr: trim_warning }
     expect read_log() == four_readings()[..150]
   })
 }
@@ -75,7 +75,7 @@ test "with OUT, export saves the table there, in place of any old one" with scen
 
     write_file("log", four_readings()[..150])
     expect run_command("log export chart.csv")
-      == CommandResult { stdout: "exported 1 reading\n", stderr: torn_warning }
+      == CommandResult { stdout: "exported 1 reading\n", stderr: trim_warning }
     expect read_file("chart.csv") == first_row and read_log() == four_readings()[..150]
 
     write_file("log", "TANKLOG1")

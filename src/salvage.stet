@@ -22,7 +22,7 @@ pub fn to_new_log(path: Path, new_path: Path) -> Salvaged {
   claim io.File.read_all.calls.size <= 1 and io.save_new.calls.size <= 1
   claim if succeeds { io.save_new returned _ }
 
-  // The new log has just this file's intact readings. `salvaged_log_opens` goes on from there.
+  // The new log has just this file's intact readings. `reader.salvaged_log_opens` builds on it.
   claim before io.save_new(saved_path, log, _) {
     saved_path == new_path and any io.File.read_all(file, _) returned bytes {
       file.name == path.display() and any intact.without_duplicates(_) returned copied {

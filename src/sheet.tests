@@ -54,7 +54,7 @@ fn Sample.reading(self) -> Reading {
   }
 }
 
-// The ticket's rules, a cell at a time.
+// The table that README.md describes, a cell at a time.
 fn model(readings: [Reading]) -> List<List<Text>> {
   var names = List<Text>()
   for stored in readings {

@@ -4,7 +4,7 @@ import io
 import ./crash
 import ./layout
 import ./messages { try_to_warn }
-import ./reader { Refused, HalfWrittenEnd, parse }
+import ./reader { HalfWrittenEnd, Refused, parse }
 import ./reading { Reading }
 import ./record
 import ./stored_form
@@ -213,7 +213,7 @@ pub fn Writer.append(take self, new: Reading) -> Writer {
   at = file.size
   body = record.body(at, payload)
   if stored_form.has_misplaced_edge(body, payload.size) {
-    panic("this reading would look like damage if a crash tore it")
+    panic("this reading would look like damage if a crash cut it short")
   }
 
   // Don't merge these writes. A power cut could then keep the body and lose the header, and nothing

@@ -3,7 +3,7 @@
 //
 //   {"tank":"reef","time":"2027-01-06T08:30:00Z","values":[{"name":"pH","number":"8.20"}]}
 
-// ## For opening a log: has a record that looks half-written lost bytes?
+// ## For add, list, check and export: has a record that looks half-written lost bytes?
 
 // A payload starts with `opening`, and ends with a digit and `closing`. These are its edges. JSON
 // escapes the quotes in a name, so neither can appear anywhere else in it.

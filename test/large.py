@@ -20,7 +20,7 @@ def run(*arguments):
 
 def has_partial_table():
     try:
-        return any(hidden.stat().st_size > 0 for hidden in Path().glob(f".{out}.*"))
+        return any(draft.stat().st_size > 0 for draft in Path().glob(f".{out}.*"))
     except FileNotFoundError:
         return False  # It has just been renamed.
 

@@ -21,19 +21,19 @@ expect_exit 0 log add pond pH=7 --time 2027-01-06T09:00:00Z
 expect_text out 'synced reading 2'
 
 # A half-written last record is trimmed.
-head -c $((second_at + 30)) log > torn
-expect_exit 0 torn add pond pH=7 --time 2027-01-06T09:00:00Z
+head -c $((second_at + 30)) log > cut_short
+expect_exit 0 cut_short add pond pH=7 --time 2027-01-06T09:00:00Z
 expect_text err "trimming a half-written end of 30 bytes at byte $second_at"
-cmp log torn
-expect_exit 0 torn list
+cmp log cut_short
+expect_exit 0 cut_short list
 printf '2027-01-06T08:30:00Z\tReef 2\tpH=8.20\n2027-01-06T09:00:00Z\tpond\tpH=7\n' | diff - out
 
 # A reading stays in the log even if its confirmation can't be printed.
 if [ -c /dev/full ]; then
   code=0
-  "$PROGRAM" torn add pond pH=7 > /dev/full 2> err || code=$?
+  "$PROGRAM" cut_short add pond pH=7 > /dev/full 2> err || code=$?
   [ "$code" = 101 ] || { echo "lost output: exit code $code"; exit 1; }
-  expect_exit 0 torn check
+  expect_exit 0 cut_short check
   expect_text out 'ok: 3 readings'
 fi
 
@@ -63,8 +63,8 @@ cmp log damaged
 
 # Like `list`, salvage can read a pipe.
 if [ -d /proc/self/fd ]; then
-  cat torn | expect_exit 0 /proc/self/fd/0 salvage piped
-  cmp torn piped
+  cat cut_short | expect_exit 0 /proc/self/fd/0 salvage piped
+  cmp cut_short piped
 fi
 
 # A salvaged log carries on under the old name. rescue.py tries README.md's way to put it there.
