@@ -36,8 +36,8 @@
 - Two records that share bytes are both intact, as when a lost byte happens to equal its neighbor.
   Salvage copies both, and reports bytes missing at the second. A record and the signature can too.
 - If FILE starts with a record, and not the signature, salvage reports bytes missing at byte 0.
-- Salvage, and export to an OUT, refuse a FILE that's named like a draft, with exit
-  code 3, since writing NEW or OUT could remove it. Rename it first.
+- Salvage, and export to an OUT, refuse a FILE that's named like a draft, with exit code 3, since
+  writing NEW or OUT could remove it. Rename it first.
 - If OUT is a link, export replaces the file that it leads to.
 - Export exits with 3 if OUT is a pipe or a terminal, or if it may not write that file or its folder.
   It also does if it may not read OUT, since it then can't tell whether that's a log.

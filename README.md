@@ -80,9 +80,9 @@ a log if it's FILE under any name, if it starts with a log's signature, `TANKLOG
 would find a reading anywhere in it. If the export fails or is killed, OUT is as it was or complete.
 A kill can leave a hidden draft beside it, which the next export to that OUT removes.
 
-If an `add`, a salvage or another export writes OUT at the same time, they take turns at OUT, and
-either may wait. So either the new log stays and export exits with 3, or the table is saved and the
-`add` or salvage fails.
+If an `add`, a salvage or another export writes OUT at the same time, they act on it as if one ran
+after the other, and either may wait. So either the new log stays and export exits with 3, or the
+table is saved and the `add` or salvage fails.
 
 ## Rescuing a damaged log
 
@@ -137,17 +137,17 @@ conditions.
 
 - A crash during an `add` can't spoil an earlier reading, and `synced` is printed only after the
   sync.
-- No reading is made up, repeated or reordered.
-- A changed length, or any one changed byte in a record before the last, gets the log refused. A log
-  that's refused keeps every byte.
+- Opening a log never makes up, repeats or reorders a reading.
+- If a record before the last has one changed byte, or any change to its length alone, the log is
+  refused. A log that's refused keeps every byte.
 - A trim never reaches into a whole record, and never comes before its warning.
 - Salvage copies only intact readings, in order and once each, and reports every byte that it skips.
 - A printed table has each value unchanged, in its reading's row and under its own name.
 
-The proofs rest on a model of the disk, and trust Stet's library. The rest is [only
-tested](#the-tests-in-detail). That includes the command line, runs of several crashes, a disk that
-fails or fills, commands that run at once, that NEW and OUT are saved all or nothing, and that
-export recognizes a log at OUT.
+The proofs rest on a model of the disk, and trust Stet's library. Whatever they don't cover is
+[only tested](#the-tests-in-detail). That includes the command line, runs of several crashes, a disk
+that fails or fills, and commands that run at once. It's also only tested that NEW and OUT are saved
+all or nothing, and that export recognizes a log at OUT.
 
 `stet prove --thorough` runs the proofs, and `stet test --thorough --scripts` runs the tests.
 
